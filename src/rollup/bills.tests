@@ -1,0 +1,56 @@
+// Returns the reason that a bill is refused, or "accepted".
+fn verdict(source: Str) -> Text {
+  _ = Bill.from_json(source) catch e { return "{e}" }
+  "accepted"
+}
+
+fn with_operation(fields: Str) -> Text {
+  operation = `{"name": "cut", "work_center": "saw", ` + fields + "}"
+  `{"assemblies": [{"name": "leg", "operations": [` + operation + "]}]}"
+}
+
+fn with_component(fields: Str) -> Text {
+  `{"assemblies": [{"name": "leg", "components": [{` + fields + "}]}]}"
+}
+
+fn with_prices(prices: Str) -> Text {
+  `{"purchased": [{"name": "bolt", "prices": ` + prices + "}]}"
+}
+
+test "an operation takes no time and loses nothing unless the bill says so" {
+  bill = Bill.from_json(with_operation(`"run_minutes": 1.5`))
+  expect bill.assemblies[0].operations
+    == [Operation { name: "cut", work_center: "saw", setup_minutes: 0, run_minutes: 1.5, yield: 1 }]
+}
+
+test "a price keeps its fractions of a cent" {
+  bill = Bill.from_json(with_prices(`[{"from": 1, "price": 0.000125}]`))
+  expect bill.purchased[0].prices[0] == PriceBreak { from: 1, price: 0.000125 }
+}
+
+test "a yield is a fraction above 0" {
+  expect verdict(with_operation(`"yield": ` + each("0.000001", "1"))) == "accepted"
+  expect verdict(with_operation(`"yield": ` + each("0", "-0.5", "1.000001", "95")))
+    == `"assemblies[0].operations[0].yield": must be above 0 and at most 1`
+}
+
+test "a misspelled field is refused" {
+  expect Bill.from_json(with_operation(`"yeild": 0.5`)) fails json.Error {
+    path: "assemblies[0].operations[0].yeild",
+    ..,
+  }
+}
+
+test "a value that makes no sense is refused where it stands" {
+  (source, path) = each(
+    (with_operation(`"setup_minutes": -1`), "assemblies[0].operations[0].setup_minutes"),
+    (with_component(`"part": "bolt", "quantity": 0`), "assemblies[0].components[0]"),
+    (with_component(`"part": " ", "quantity": 1`), "assemblies[0].components[0].part"),
+    (with_prices("[]"), "purchased[0].prices"),
+    (with_prices(`[{"from": 1, "price": -0.01}]`), "purchased[0].prices[0].price"),
+    (with_prices(`[{"from": 1, "price": 0.0000001}]`), "purchased[0].prices[0].price"),
+    (with_prices(`[{"from": 1.5, "price": 1}]`), "purchased[0].prices[0].from"),
+  )
+
+  expect verdict(source).starts_with("\"{path}\": ")
+}
