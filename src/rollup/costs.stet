@@ -1,0 +1,74 @@
+// Money, kept apart as material, labor and overhead, and what work at a work center costs.
+import ./bills { Minutes, WorkCenter }
+
+pub type Money = Decimal(2) where it >= 0
+
+pub data Cost { material: Money = 0, labor: Money = 0, overhead: Money = 0 }
+  where material.units + labor.units + overhead.units <= Int.max_value()
+
+pub fn Cost.total(self) -> Money {
+  claim result.units == @material.units + @labor.units + @overhead.units
+
+  @material + @labor + @overhead
+}
+
+// Returns none if the total is too large to hold.
+pub fn Cost.of(material: Money, labor: Money, overhead: Money) -> Cost? {
+  _ = try material.checked_add(labor)?.checked_add(overhead)
+  Cost { material, labor, overhead }
+}
+
+// Returns none if the sum is too large to hold.
+pub fn Cost.plus(self, other: Cost) -> Cost? {
+  claim (result is none) == (@total().units + other.total().units > Int.max_value())
+  claim if result is some(sum) {
+    every heading: Heading {
+      cents(sum, heading) == cents(self, heading) + cents(other, heading)
+    }
+  }
+
+  _ = try @total().checked_add(other.total())
+  Cost {
+    material: @material + other.material,
+    labor: @labor + other.labor,
+    overhead: @overhead + other.overhead,
+  }
+}
+
+// With these, one claim can cover all three parts of a Cost.
+pub type Heading = material | labor | overhead
+
+pub spec fn cents(cost: Cost, heading: Heading) -> Int {
+  match heading {
+    :material => cost.material.units
+    :labor => cost.labor.units
+    :overhead => cost.overhead.units
+  }
+}
+
+// Whether `amount` is the fraction `numerator / denominator` of a whole unit of money, to the
+// nearest cent. Half a cent goes up.
+pub spec fn is_nearest_cent(amount: Money, numerator: Int, denominator: Int) -> Bool {
+  -denominator < 2 * (amount.units * denominator - 100 * numerator) <= denominator
+}
+
+// Minutes and rates are both in millionths, so their product is in trillionths.
+const minute_rate_units_per_cent = 60 * 10_000_000_000
+
+// Returns what `minutes` of work cost at a work center, or none if that's too large to hold.
+pub fn of_work(minutes: Minutes, center: WorkCenter) -> Cost? {
+  claim if result is some(cost) {
+    cost.material == 0
+      and is_nearest_cent(cost.labor, minutes.units * center.labor_rate.units, 60_000_000_000_000)
+      and is_nearest_cent(
+        cost.overhead,
+        minutes.units * center.overhead_rate.units,
+        60_000_000_000_000,
+      )
+  }
+
+  labor = try minutes.units.mul_div(center.labor_rate.units, minute_rate_units_per_cent, :half_up)
+  overhead =
+    try minutes.units.mul_div(center.overhead_rate.units, minute_rate_units_per_cent, :half_up)
+  Cost.of(0, Money.units(labor), Money.units(overhead))
+}
