@@ -1,0 +1,37 @@
+// Buys a part at the supplier's price breaks.
+import ./bills { Count, PriceBreak, PriceBreaks }
+import ./costs { Money }
+
+pub data Purchase { quantity: Count, price_break: PriceBreak, cost: Money }
+
+// Whether `purchase` is the way to get `needed` units at these prices.
+pub spec fn is_right_purchase(purchase: Purchase, prices: [PriceBreak], needed: Int) -> Bool {
+  Purchase { quantity, price_break, cost } = purchase
+  is_enough = quantity >= needed
+  extra_is_forced = quantity == needed or every other in prices { quantity <= other.from }
+  break_is_earned = prices.has(price_break) and price_break.from <= quantity
+  break_is_highest = every other in prices {
+    other.from <= price_break.from or other.from > quantity
+  }
+
+  is_enough
+    and extra_is_forced
+    and break_is_earned
+    and break_is_highest
+    and costs.is_nearest_cent(cost, quantity * price_break.price.units, 1_000_000)
+}
+
+const rate_units_per_cent = 10_000
+
+// Buys `needed` units, or the supplier's minimum if that's more. Returns none if the cost is too
+// large to hold.
+pub fn buy(prices: PriceBreaks, needed: Count) -> Purchase? {
+  claim if result is some(purchase) { is_right_purchase(purchase, prices, needed) }
+
+  smallest = prices.min_by(offer => offer.from) else panic("a part has at least one price")
+  quantity = max(needed, smallest.from)
+  price_break = prices.filter(offer => offer.from <= quantity).max_by(offer => offer.from)
+    else panic("the smallest break is earned")
+  cents = try quantity.mul_div(price_break.price.units, rate_units_per_cent, :half_up)
+  Purchase { quantity, price_break, cost: Money.units(cents) }
+}
