@@ -10,6 +10,7 @@ pub type Problem =
   | unknown_work_center(assembly: Text, work_center: Text)
   | unknown_operation(assembly: Text, operation: Text)
   | ambiguous_operation(assembly: Text, operation: Text)
+  | contains_itself(assemblies: List<Text>)  // Each contains the next, and the last is the first.
 
 pub Problem is Shown {
   fn text(self) -> Text {
@@ -25,6 +26,10 @@ pub Problem is Shown {
       :unknown_operation(assembly, operation) =>
         "\"{assembly}\" adds a component at \"{operation}\", but has no such operation"
       :ambiguous_operation(assembly, operation) => "\"{assembly}\" adds a component at \"{operation}\", but has several operations of that name"
+      :contains_itself(assemblies) => {
+        path = assemblies.map(name => "\"{name}\"").join(" -> ")
+        "an assembly contains itself: {path}"
+      }
     }
   }
 }
