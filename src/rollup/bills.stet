@@ -10,6 +10,8 @@ pub type Count = Int where it >= 0
 // A number of units that may have a fraction, such as 0.25 of a sheet.
 pub type Quantity = Decimal(6) where it >= 0
 
+pub type OrderQuantity = Int where it >= 1, "must be at least 1"
+
 // An amount of money for each unit or each hour. It may have fractions of a cent.
 pub type Rate = Decimal(6) where it >= 0
 

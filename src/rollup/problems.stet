@@ -11,6 +11,7 @@ pub type Problem =
   | unknown_operation(assembly: Text, operation: Text)
   | ambiguous_operation(assembly: Text, operation: Text)
   | contains_itself(assemblies: List<Text>)  // Each contains the next, and the last is the first.
+  | too_large(part: Text)
 
 pub Problem is Shown {
   fn text(self) -> Text {
@@ -30,6 +31,7 @@ pub Problem is Shown {
         path = assemblies.map(name => "\"{name}\"").join(" -> ")
         "an assembly contains itself: {path}"
       }
+      :too_large(part) => "the quantity, time or cost of \"{part}\" is too large to work out"
     }
   }
 }
