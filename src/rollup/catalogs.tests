@@ -5,23 +5,29 @@ fn made_of(name: Name, parts: [Name]) -> Assembly {
   assembly(name, parts.map(part_name => component(part_name)), [operation("fit")])
 }
 
-test "assemblies come before their components, whatever the bill's order" {
-  catalog = Catalog.of(
-    bill([part("spoke", 1)], [made_of("wheel", ["spoke"]), made_of("bike", ["spoke", "wheel"])])
-  )
+const bikes =
+  bill([part("spoke", 1)], [made_of("wheel", ["spoke"]), made_of("bike", ["spoke", "wheel"])])
 
+test "assemblies come before their components, whatever the bill's order" {
+  catalog = Catalog.of(bikes, "bike")
   expect catalog.items.map(item => item.name) == ["bike", "wheel", "spoke"]
   expect catalog.items[0].inputs.map(input => input.item) == [2, 1]
-  expect catalog.position_of("wheel") == 1 and catalog.position_of("bell") is none
 }
 
-test "an assembly that lists itself is refused" {
-  expect Catalog.of(bill([], [made_of("a", ["a"])])) fails :contains_itself(["a", "a"])
+test "any part can be the product, and what it doesn't need is left out" {
+  expect Catalog.of(bikes, "wheel").items.map(item => item.name) == ["wheel", "spoke"]
+  expect Catalog.of(bikes, "spoke").items.map(item => item.name) == ["spoke"]
+  expect Catalog.of(bikes, "bell") fails :unknown_product("bell")
+}
+
+test "an assembly that lists itself is refused, even if the product doesn't use it" {
+  looped = bill([part("bell", 1)], [made_of("a", ["a"])])
+  expect Catalog.of(looped, each("a", "bell")) fails :contains_itself(["a", "a"])
 }
 
 test "the loop is shown without the assemblies that only lead to it" {
   looped = [made_of("top", ["a"]), made_of("a", ["b"]), made_of("b", ["c"]), made_of("c", ["a"])]
-  _ = Catalog.of(bill([], looped)) catch problem {
+  _ = Catalog.of(bill([], looped), "top") catch problem {
     expect "{problem}" == `an assembly contains itself: "a" -> "b" -> "c" -> "a"`
     return
   }
@@ -57,7 +63,7 @@ test "three assemblies are refused just when they have a loop, and the loop show
     made_of(names[outer], inners.map(inner => names[inner]))
   })
 
-  _ = Catalog.of(bill([], assemblies)) catch problem {
+  _ = Catalog.of(bill([], assemblies), "a") catch problem {
     :contains_itself(shown) = problem else panic("nothing else is wrong")
     path = shown.map(name => names.find(name) else panic("it's one of the three"))
     expect path.size >= 2 and path.first() == path.last()

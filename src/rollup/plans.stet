@@ -6,9 +6,10 @@ import ./items { Item }
 import ./problems { Problem }
 import ./yields
 
-// `demand` is the part's combined quantity, and is 0 if the order doesn't need it. `flow` has the
-// units started at each step and then the good ones. There's a draw for each of the item's inputs.
-pub data Job { demand: Quantity, flow: List<Count>, draws: List<Draw> } where flow.size > 0
+// `demand` is the part's combined quantity. `flow` has the units started at each step, and then the
+// good ones. There's a draw for each of the item's inputs.
+pub data Job { demand: Quantity, flow: List<Count>, draws: List<Draw> }
+  where demand > 0 and flow.size > 0
 
 // What a job takes of the item at position `item`.
 pub data Draw { item: Size, quantity: Quantity }
@@ -43,19 +44,19 @@ pub spec fn is_right_job(job: Job, item: Item) -> Bool {
 }
 
 // How much of an item the order itself asks for, in millionths.
-pub spec fn ordered(item: Int, product: Int, quantity: Int) -> Int {
-  if item == product { quantity * 1_000_000 } else { 0 }
+pub spec fn ordered(item: Int, quantity: Int) -> Int {
+  if item == 0 { quantity * 1_000_000 } else { 0 }
 }
 
 // Whether `jobs` has the right job for each item, each for the sum of all that's wanted of it.
-pub spec fn is_right_plan(jobs: [Job], catalog: Catalog, product: Int, quantity: Int) -> Bool {
+pub spec fn is_right_plan(jobs: [Job], catalog: Catalog, quantity: Int) -> Bool {
   jobs.size == catalog.items.size and every at, job in jobs {
     is_right_job(job, catalog.items[at])
-      and job.demand.units == ordered(at, product, quantity) + drawn_by(jobs, at)
+      and job.demand.units == ordered(at, quantity) + drawn_by(jobs, at)
   }
 }
 
-// Returns none if the product is too large to hold.
+// Returns none if the result is too large to hold.
 pub fn times(each_unit: Quantity, count: Count) -> Quantity? {
   Quantity.units(try each_unit.units.checked_mul(count))
 }
@@ -84,12 +85,11 @@ fn add_draws(edit demands: [Quantity], draws: [Draw], catalog: Catalog) fails Pr
 }
 
 // Returns a job for each of the catalog's items, in the same order.
-pub fn plan(catalog: Catalog, product: Size, quantity: OrderQuantity) -> List<Job> fails Problem {
-  require product < catalog.items.size
-  claim if succeeds { is_right_plan(result, catalog, product, quantity) }
+pub fn plan(catalog: Catalog, quantity: OrderQuantity) -> List<Job> fails Problem {
+  claim if succeeds { is_right_plan(result, catalog, quantity) }
 
   var demands = List<Quantity>.filled(catalog.items.size, 0), jobs = List<Job>()
-  demands[product] = times(1, quantity) else fail :too_large(catalog.items[product].name)
+  demands[0] = times(1, quantity) else fail :too_large(catalog.items[0].name)
 
   // All that uses an item comes before it, so its demand is complete when its turn comes.
   for position, item in catalog.items {
@@ -99,7 +99,7 @@ pub fn plan(catalog: Catalog, product: Size, quantity: OrderQuantity) -> List<Jo
     }
 
     invariant every at, demand in demands {
-      demand.units == ordered(at, product, quantity) + drawn_by(jobs, at)
+      demand.units == ordered(at, quantity) + drawn_by(jobs, at)
     }
 
     job = plan_job(item, demands[position]) else fail :too_large(item.name)

@@ -3,8 +3,8 @@ import ./samples { assembly, bill, component, operation, part }
 
 // Plans an order for "top", and returns each part's flow.
 fn flows(source: Bill, quantity: OrderQuantity) -> Map<Text, List<Count>> {
-  catalog = Catalog.of(source)
-  jobs = plan(catalog, catalog.position_of("top") else panic("each test has one"), quantity)
+  catalog = Catalog.of(source, "top")
+  jobs = plan(catalog, quantity)
   Map.of_pairs(List.filled_by(jobs.size, at => (Text(catalog.items[at].name), jobs[at].flow)))
 }
 
@@ -41,8 +41,7 @@ test "a shared assembly's yield applies to its combined quantity" {
 
 test "an assembly that the order doesn't need adds nothing" {
   others = [assembly("top", [component("rod")]), assembly("crate", [component("top", 9)])]
-  expect flows(bill([part("rod", 1)], others), 2)
-    == Map.of_pairs([("crate", [0]), ("top", [2]), ("rod", [2])])
+  expect flows(bill([part("rod", 1)], others), 2) == Map.of_pairs([("top", [2]), ("rod", [2])])
 }
 
 test "a quantity that's too large is refused by name" {

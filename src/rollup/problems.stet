@@ -11,6 +11,7 @@ pub type Problem =
   | unknown_operation(assembly: Text, operation: Text)
   | ambiguous_operation(assembly: Text, operation: Text)
   | contains_itself(assemblies: List<Text>)  // Each contains the next, and the last is the first.
+  | unknown_product(product: Text)
   | too_large(part: Text)
 
 pub Problem is Shown {
@@ -31,6 +32,7 @@ pub Problem is Shown {
         path = assemblies.map(name => "\"{name}\"").join(" -> ")
         "an assembly contains itself: {path}"
       }
+      :unknown_product(product) => "there's no part named \"{product}\" in the bill"
       :too_large(part) => "the quantity, time or cost of \"{part}\" is too large to work out"
     }
   }
