@@ -1,0 +1,57 @@
+// Shares out the cost of a batch among its uses, without losing or adding a cent.
+import ./bills { Quantity }
+import ./costs { cents, Cost, Heading, Money }
+
+// A batch of `quantity` that cost `cost`. What's `left` of it is still `worth` its part of that,
+// rounded down. A use pays the fall in worth, so rounding errors never build up.
+pub type Stock {
+  pub readonly cost: Cost,
+  pub readonly quantity: Quantity,
+  pub readonly left: Quantity,
+  pub readonly worth: Cost,
+} where quantity > 0
+  claim every heading: Heading {
+    cents(@worth, heading) == cents(@cost, heading) * @left.units / @quantity.units
+  }
+
+pub fn Stock.new(cost: Cost, quantity: Quantity) -> Stock {
+  require quantity > 0
+
+  Stock { cost, quantity, left: quantity, worth: cost }
+}
+
+// Whether each heading of `share` is less than a cent from `part / whole` of that of `cost`.
+pub spec fn is_fair_share(share: Cost, cost: Cost, part: Quantity, whole: Quantity) -> Bool {
+  every heading: Heading {
+    error = cents(share, heading) * whole.units - cents(cost, heading) * part.units
+    -whole.units < error < whole.units
+  }
+}
+
+// Takes out `wanted`, and returns its share of the cost.
+pub fn Stock.issue(edit self, wanted: Quantity) -> Cost {
+  require wanted <= @left
+  claim @left == old @left - wanted and @cost == old @cost and @quantity == old @quantity
+  claim is_fair_share(result, @cost, wanted, @quantity)
+  claim every heading: Heading {
+    cents(result, heading) + cents(@worth, heading) == cents(old @worth, heading)
+  }
+
+  before = @worth
+  @left -= wanted
+  @worth = Cost {
+    material: portion(@cost.material, @left, @quantity),
+    labor: portion(@cost.labor, @left, @quantity),
+    overhead: portion(@cost.overhead, @left, @quantity),
+  }
+
+  Cost {
+    material: before.material - @worth.material,
+    labor: before.labor - @worth.labor,
+    overhead: before.overhead - @worth.overhead,
+  }
+}
+
+fn portion(amount: Money, part: Quantity, whole: Quantity) -> Money {
+  Money.units(Int(i128(amount.units) * part.units / whole.units))
+}
