@@ -1,0 +1,48 @@
+// Works out what a batch of a manufactured product costs, through its nested assemblies.
+//
+//     bill = rollup.Bill.from_json(source)
+//     estimate = rollup.estimate(bill, "stool", 100)
+//     total = estimate.cost.total()
+
+pub module
+
+import ./bills
+import ./breakdowns
+import ./costs
+import ./estimates
+import ./problems
+import ./purchases
+
+// Returns what it costs to deliver `quantity` good units of `product`, which can be any part in the
+// bill. It's all made in one batch, from nothing in stock.
+pub fn estimate(bill: Bill, product: Str, quantity: OrderQuantity) -> Estimate fails Problem {
+  Estimate.of(bill, product, quantity)
+}
+
+// What goes in.
+pub type Bill = bills.Bill
+pub type WorkCenter = bills.WorkCenter
+pub type PurchasedPart = bills.PurchasedPart
+pub type PriceBreak = bills.PriceBreak
+pub type PriceBreaks = bills.PriceBreaks
+pub type Assembly = bills.Assembly
+pub type Component = bills.Component
+pub type Operation = bills.Operation
+pub type Name = bills.Name
+pub type Count = bills.Count
+pub type Quantity = bills.Quantity
+pub type OrderQuantity = bills.OrderQuantity
+pub type Rate = bills.Rate
+pub type Minutes = bills.Minutes
+pub type Yield = bills.Yield
+
+// What comes out.
+pub type Estimate = estimates.Estimate
+pub type PartToBuy = estimates.PartToBuy
+pub type Purchase = purchases.Purchase
+pub type Line = breakdowns.Line
+pub type LineKind = breakdowns.LineKind
+pub type Cost = costs.Cost
+pub type Money = costs.Money
+pub type UnitCost = estimates.UnitCost
+pub type Problem = problems.Problem

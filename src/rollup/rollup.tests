@@ -1,0 +1,37 @@
+import ./samples { assembly, bill, component, operation, part }
+
+const stools = bill(
+  [part("screw", 0.015), part("dowel", 2)],
+  [
+    assembly("stool", [component("leg", 3), component("screw", 6)], [operation("fit", run: 5)]),
+    assembly(
+      "leg",
+      [component("dowel", 0.5), component("screw")],
+      [operation("turn", setup: 20, run: 2, yield: 0.9)],
+    ),
+  ],
+)
+
+// Seven stools need 21 legs, so 24 are started. That takes 12 dowels, 42 + 24 screws, and
+// 35 + 20 + 48 minutes.
+test "an order worked out by hand" {
+  found = estimate(stools, "stool", 7)
+  expect found.cost == Cost { material: 24.99, labor: 103, overhead: 51.5 }
+  expect found.breakdown[0].cost == found.cost and found.shared_assemblies.is_empty()
+  expect found.purchased_parts.map(line => (line.name, line.purchase.quantity, line.purchase.cost))
+    == [("dowel", 12, 24), ("screw", 66, 0.99)]
+}
+
+test "the unit cost is rounded up" {
+  expect estimate(stools, "stool", 7).unit_cost == 25.6415  // 179.49 / 7 is 25.641428…
+}
+
+test "a purchased part can be the product" {
+  expect estimate(stools, "dowel", 5).breakdown
+    == [Line { depth: 0, name: "dowel", kind: :purchased(5), cost: Cost { material: 10 } }]
+}
+
+test "a unit cost that's too large to hold is refused" {
+  crown = bill([part("gem", 1_000_000_000_000)], [assembly("crown", [component("gem", 1000)])])
+  expect estimate(crown, "crown", 1) fails :too_large("crown")
+}
