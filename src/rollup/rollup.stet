@@ -12,12 +12,16 @@ import ./costs
 import ./estimates
 import ./problems
 import ./purchases
+import ./reports
 
 // Returns what it costs to deliver `quantity` good units of `product`, which can be any part in the
 // bill. It's all made in one batch, from nothing in stock.
 pub fn estimate(bill: Bill, product: Str, quantity: OrderQuantity) -> Estimate fails Problem {
   Estimate.of(bill, product, quantity)
 }
+
+// Returns the breakdown, the parts to buy and the cost as plain-text tables.
+pub fn report(found: Estimate) -> Text { reports.report(found) }
 
 // What goes in.
 pub type Bill = bills.Bill

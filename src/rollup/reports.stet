@@ -1,0 +1,88 @@
+// Writes an estimate as plain-text tables.
+import unicode { Align }
+import ./bills { Rate }
+import ./breakdowns { Line }
+import ./estimates { Estimate, PartToBuy }
+
+pub fn report(estimate: Estimate) -> Text {
+  sections = [
+    breakdown_table(estimate),
+    purchase_table(estimate.purchased_parts),
+    summary(estimate),
+  ]
+  sections.filter(section => not section.is_empty()).join("\n")
+}
+
+// The shared assemblies go in the same table as the product, so that their columns line up.
+fn breakdown_table(estimate: Estimate) -> Text {
+  var rows: List<List<Text>> = [
+    ["Item", "Needed", "Started", "Material", "Labor", "Overhead", "Total"],
+  ]
+  rows.append(estimate.breakdown.map(breakdown_row))
+  for lines in estimate.shared_assemblies {
+    rows.push([])
+    rows.push(["Shared batch, included above:"])
+    rows.append(lines.map(breakdown_row))
+  }
+
+  aligned(rows)
+}
+
+fn breakdown_row(line: Line) -> List<Text> {
+  Line { depth, name, kind, cost } = line
+  (note, needed, started): (Text, Text, Text) = match kind {
+    :assembly(needed, started) => ("", number(needed), started.with_commas())
+    :shared_assembly(needed) => (" (shared)", number(needed), "")
+    :purchased(needed) => ("", number(needed), "")
+    :setup(minutes) => (": setup, {number(minutes)} min", "", "")
+    :run(minutes, started, good) =>
+      (": {number(minutes)} min each", good.with_commas(), started.with_commas())
+  }
+
+  amounts = [cost.material, cost.labor, cost.overhead, cost.total()]
+  ["  ".repeat(depth) + name + note, needed, started]
+    + amounts.map(amount => amount.text().with_commas())
+}
+
+fn purchase_table(parts: [PartToBuy]) -> Text {
+  if parts.is_empty() { return "" }
+
+  var rows: List<List<Text>> = [["Purchased part", "Needed", "Bought", "Break", "Price", "Cost"]]
+  for part in parts {
+    purchase = part.purchase
+    rows.push([
+      part.name,
+      number(part.needed),
+      purchase.quantity.with_commas(),
+      "{purchase.price_break.from.with_commas()}+",
+      price(purchase.price_break.price),
+      purchase.cost.text().with_commas(),
+    ])
+  }
+
+  aligned(rows)
+}
+
+fn summary(estimate: Estimate) -> Text {
+  aligned([
+    ["Cost of {estimate.quantity.with_commas()}", estimate.cost.total().text().with_commas()],
+    ["Cost of each", estimate.unit_cost.text().with_commas()],
+  ])
+}
+
+// The first column has names, and the rest have numbers.
+fn aligned(rows: [List<Text>]) -> Text {
+  unicode.format_table(rows, List.filled_by(rows[0].size, column => alignment(column)))
+}
+
+fn alignment(column: Int) -> Align {
+  if column == 0 { :left } else { :right }
+}
+
+fn number<D: Decimal>(value: D) -> Text { value.text().without_trailing_zeros().with_commas() }
+
+// Shows the cents, and any fraction of a cent.
+fn price(rate: Rate) -> Text {
+  (whole, fraction) = number(rate).cut('.')
+  "{whole}.{(fraction else "").pad_end(2, '0')}"
+}

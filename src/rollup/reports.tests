@@ -1,0 +1,47 @@
+import ./samples { assembly, bill, component, operation, part }
+
+test "a report has the breakdown, each shared batch, the purchases and the cost" {
+  cart = assembly("cart", [component("axle"), component("hub")], [operation("fit", run: 1.5)])
+  axle = assembly("axle", [component("hub", 2), component("pin")])
+  hub = assembly("hub", [component("rod", 0.25)], [operation("turn", setup: 30, yield: 0.9)])
+  source = bill([part("rod", 12.5), part("pin", 0.015)], [cart, axle, hub])
+  expect report(Estimate.of(source, "cart", 1000)) == """
+    Item                           Needed  Started   Material     Labor  Overhead      Total
+    cart                            1,000    1,000  10,440.00  1,530.00    765.00  12,735.00
+      axle                          1,000    1,000   6,965.00     20.00     10.00   6,995.00
+        hub (shared)                2,000            6,950.00     20.00     10.00   6,980.00
+        pin                         1,000               15.00      0.00      0.00      15.00
+      hub (shared)                  1,000            3,475.00     10.00      5.00   3,490.00
+      fit: 1.5 min each             1,000    1,000       0.00  1,500.00    750.00   2,250.00
+
+    Shared batch, included above:
+    hub                             3,000    3,334  10,425.00     30.00     15.00  10,470.00
+      rod                           833.5           10,425.00      0.00      0.00  10,425.00
+      turn: setup, 30 min                                0.00     30.00     15.00      45.00
+      turn: 0 min each              3,000    3,334       0.00      0.00      0.00       0.00
+
+    Purchased part  Needed  Bought  Break  Price       Cost
+    pin              1,000   1,000     1+  0.015      15.00
+    rod              833.5     834     1+  12.50  10,425.00
+
+    Cost of 1,000  12,735.00
+    Cost of each     12.7350
+
+    """
+}
+
+test "there's no table of purchases if nothing is bought" {
+  source = bill([], [assembly("repair", [], [operation("weld", run: 10)])])
+  expect not report(Estimate.of(source, "repair", 1)).contains("Purchased")
+}
+
+test "a name can't add a line or send the terminal a command" {
+  name = "rod\n\u{1b}[2J"
+  text = report(Estimate.of(bill([part(name, 1)], []), name, 1))
+  expect text.lines().size == 8 and not text.contains("\u{1b}")
+}
+
+test "a price has at least its cents" {
+  expect [price(0), price(1200), price(0.5), price(0.000125)]
+    == ["0.00", "1,200.00", "0.50", "0.000125"]
+}
