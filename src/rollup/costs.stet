@@ -52,20 +52,20 @@ pub spec fn is_nearest_cent(amount: Money, numerator: Int, denominator: Int) -> 
   -denominator < 2 * (amount.units * denominator - 100 * numerator) <= denominator
 }
 
+// Whether `cost` is for that many millionths of a minute, at the center's hourly rates.
+pub spec fn is_cost_of_work(cost: Cost, time: Int, center: WorkCenter) -> Bool {
+  hour = 60 * 1_000_000
+  cost.material == 0
+    and is_nearest_cent(cost.labor, time * center.labor_rate.units, hour * 1_000_000)
+    and is_nearest_cent(cost.overhead, time * center.overhead_rate.units, hour * 1_000_000)
+}
+
 // Minutes and rates are both in millionths, so their product is in trillionths.
 const minute_rate_units_per_cent = 60 * 10_000_000_000
 
 // Returns what `minutes` of work cost at a work center, or none if that's too large to hold.
 pub fn of_work(minutes: Minutes, center: WorkCenter) -> Cost? {
-  claim if result is some(cost) {
-    cost.material == 0
-      and is_nearest_cent(cost.labor, minutes.units * center.labor_rate.units, 60_000_000_000_000)
-      and is_nearest_cent(
-        cost.overhead,
-        minutes.units * center.overhead_rate.units,
-        60_000_000_000_000,
-      )
-  }
+  claim if result is some(cost) { is_cost_of_work(cost, minutes.units, center) }
 
   labor = try minutes.units.mul_div(center.labor_rate.units, minute_rate_units_per_cent, :half_up)
   overhead =
