@@ -6,7 +6,7 @@ import ./items { Item, Step }
 import ./plans { Draw, Job }
 import ./problems { Problem }
 import ./purchases { Purchase }
-import ./stocks { Stock }
+import ./stocks { is_fair_share, Stock }
 
 // What a job costs. It has `work` for each of the item's steps, and for each input, its share of
 // that part's batch. `cost` is the sum of it all.
@@ -93,17 +93,72 @@ fn cost_job(item: Item, job: Job, take shares: List<Cost>) -> Batch? {
 
 // Takes each draw out of its part's stock, and returns what each one costs.
 fn issue_all(edit stocks: [Stock], draws: [Draw]) -> List<Cost> {
+  claim result.size == draws.size
+  claim every at, stock in stocks {
+    before = (old stocks)[at]
+    stock.cost == before.cost
+      and stock.quantity == before.quantity
+      and stock.left.units == before.left.units - plans.drawn(draws, at)
+  }
+
+  claim every at, draw in draws {
+    draw.item < stocks.size
+      and is_fair_share(
+        result[at],
+        stocks[draw.item].cost,
+        draw.quantity,
+        stocks[draw.item].quantity,
+      )
+  }
+
+  claim every heading: Heading {
+    result.sum(share => cents(share, heading)) + in_stock(stocks, heading)
+      == in_stock(old stocks, heading)
+  }
+
   var shares = List<Cost>()
   for draw in draws { shares.push(stocks[draw.item].issue(draw.quantity)) }
   shares
 }
 
+spec fn in_stock(stocks: [Stock], heading: Heading) -> Int {
+  stocks.sum(stock => cents(stock.worth, heading))
+}
+
+// Whether each of the job's draws is charged its share, by quantity, of the batch that it comes
+// from.
+pub spec fn pays_fair_shares(batch: Batch, job: Job, batches: [Batch], jobs: [Job]) -> Bool {
+  batch.shares.size == job.draws.size
+    and batches.size == jobs.size
+    and every at, draw in job.draws {
+      draw.item < jobs.size
+        and is_fair_share(
+          batch.shares[at],
+          batches[draw.item].cost,
+          draw.quantity,
+          jobs[draw.item].demand,
+        )
+    }
+}
+
 // Returns a batch for each of the catalog's items, in the same order, so the product's is first.
 pub fn roll_up(catalog: Catalog, jobs: [Job]) -> List<Batch> fails Problem {
   require jobs.size == catalog.items.size
+  proved require plans.is_balanced(jobs)
   claim if succeeds {
     result.size == jobs.size
       and every at, batch in result { is_right_batch(batch, catalog.items[at], jobs[at]) }
+  }
+
+  claim if succeeds {
+    every at, batch in result { pays_fair_shares(batch, jobs[at], result, jobs) }
+  }
+
+  // Every cent that's spent anywhere reaches the product once, under its own heading.
+  claim if succeeds {
+    every heading: Heading {
+      cents(result[0].cost, heading) == result.sum(batch => spent(batch, heading))
+    }
   }
 
   var batches = List.filled(jobs.size, Batch {})
@@ -111,6 +166,26 @@ pub fn roll_up(catalog: Catalog, jobs: [Job]) -> List<Batch> fails Problem {
 
   // An assembly's components come after it, so they're in stock when its turn comes.
   for position, job in reverse jobs {
+    invariant batches.size == jobs.size and stocks.size == jobs.size
+    invariant every at in 0..position { batches[at] == Batch {} }
+    invariant every at in position..jobs.size {
+      is_right_batch(batches[at], catalog.items[at], jobs[at])
+    }
+
+    invariant every at in position..jobs.size {
+      pays_fair_shares(batches[at], jobs[at], batches, jobs)
+    }
+
+    invariant every at, stock in stocks {
+      stock.cost == batches[at].cost
+        and stock.quantity == jobs[at].demand
+        and stock.left.units == stock.quantity.units - plans.drawn_by(jobs[position..], at)
+    }
+
+    invariant every heading: Heading {
+      in_stock(stocks, heading) == batches.sum(batch => spent(batch, heading))
+    }
+
     item = catalog.items[position]
     shares = issue_all(edit stocks, job.draws)
     batch = cost_job(item, job, shares) else fail :too_large(item.name)
@@ -118,5 +193,30 @@ pub fn roll_up(catalog: Catalog, jobs: [Job]) -> List<Batch> fails Problem {
     batches[position] = batch
   }
 
+  // Nothing draws on the product, and everything else is used up.
+  prove plans.drawn_by(jobs, 0) == 0 by { nothing_draws_on_product(jobs) }
+  prove stocks[0].left == stocks[0].quantity
+  prove every at in 1..stocks.size { stocks[at].left == 0 }
+  prove every heading: Heading { in_stock(stocks, heading) == cents(stocks[0].cost, heading) } by {
+    only_first_is_left(stocks, heading)
+  }
+
   batches
+}
+
+proof fn nothing_draws_on_product(jobs: [Job]) {
+  require every job in jobs {
+    every draw in job.draws { draw.item > 0 }
+  }
+
+  claim plans.drawn_by(jobs, 0) == 0
+}
+
+proof fn only_first_is_left(stocks: [Stock], heading: Heading) {
+  require stocks.size > 0, stocks[0].left == stocks[0].quantity
+  require every at in 1..stocks.size { stocks[at].left == 0 }
+  claim in_stock(stocks, heading) == cents(stocks[0].cost, heading)
+
+  prove every stock in stocks[1..] { cents(stock.worth, heading) == 0 }
+  prove in_stock(stocks[1..], heading) == 0
 }

@@ -56,6 +56,14 @@ pub spec fn is_right_plan(jobs: [Job], catalog: Catalog, quantity: Int) -> Bool 
   }
 }
 
+// Whether each job draws only on later ones, and the draws use up all of every job but the first.
+pub spec fn is_balanced(jobs: [Job]) -> Bool {
+  every at, job in jobs {
+    (at == 0 or job.demand.units == drawn_by(jobs, at))
+      and every draw in job.draws { at < draw.item < jobs.size }
+  }
+}
+
 // Returns none if the result is too large to hold.
 pub fn times(each_unit: Quantity, count: Count) -> Quantity? {
   Quantity.units(try each_unit.units.checked_mul(count))
@@ -86,7 +94,9 @@ fn add_draws(edit demands: [Quantity], draws: [Draw], catalog: Catalog) fails Pr
 
 // Returns a job for each of the catalog's items, in the same order.
 pub fn plan(catalog: Catalog, quantity: OrderQuantity) -> List<Job> fails Problem {
-  claim if succeeds { is_right_plan(result, catalog, quantity) }
+  claim if succeeds {
+    is_right_plan(result, catalog, quantity) and is_balanced(result)
+  }
 
   var demands = List<Quantity>.filled(catalog.items.size, 0), jobs = List<Job>()
   demands[0] = times(1, quantity) else fail :too_large(catalog.items[0].name)
