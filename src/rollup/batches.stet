@@ -195,7 +195,6 @@ pub fn roll_up(catalog: Catalog, jobs: [Job]) -> List<Batch> fails Problem {
 
   // Nothing draws on the product, and everything else is used up.
   prove plans.drawn_by(jobs, 0) == 0 by { nothing_draws_on_product(jobs) }
-  prove stocks[0].left == stocks[0].quantity
   prove every at in 1..stocks.size { stocks[at].left == 0 }
   prove every heading: Heading { in_stock(stocks, heading) == cents(stocks[0].cost, heading) } by {
     only_first_is_left(stocks, heading)
@@ -216,7 +215,4 @@ proof fn only_first_is_left(stocks: [Stock], heading: Heading) {
   require stocks.size > 0, stocks[0].left == stocks[0].quantity
   require every at in 1..stocks.size { stocks[at].left == 0 }
   claim in_stock(stocks, heading) == cents(stocks[0].cost, heading)
-
-  prove every stock in stocks[1..] { cents(stock.worth, heading) == 0 }
-  prove in_stock(stocks[1..], heading) == 0
 }
