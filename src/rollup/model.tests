@@ -1,0 +1,184 @@
+// Compares the library with a slow, plain model on random bills. The model works on the bill by
+// name, and calls none of the library's code.
+import random
+import ./rollup {
+  Assembly, Bill, Component, Cost, Estimate, Line, Minutes, Money, Operation, PriceBreak,
+  PurchasedPart, Quantity, Rate, WorkCenter, Yield,
+}
+
+const million = 1_000_000
+
+// Parts 0 to 4 are assemblies, and 5 to 7 are purchased. Each uses only higher numbers, so there's
+// no loop, and with so few of them most parts are shared.
+fn random_bill(seed: u64) -> Bill {
+  var rng = random.new(seed), bill = Bill {}
+  for number in 0..2 {
+    bill.work_centers.push(WorkCenter {
+      name: "center {number}",
+      labor_rate: Rate.units(rng.below(90 * million)),
+      overhead_rate: Rate.units(rng.below(90 * million)),
+    })
+  }
+
+  for number in 0..5 { bill.assemblies.push(random_assembly(edit rng, number)) }
+  for number in 5..8 {
+    var starts = [1, 5, 20, 100, 1000]
+    rng.shuffle(edit starts)
+    prices = starts[..1 + rng.below(4)].map(from => PriceBreak {
+      from,
+      price: Rate.units(rng.below(9 * million)),
+    })
+
+    bill.purchased.push(PurchasedPart { name: "part {number}", prices })
+  }
+
+  rng.shuffle(edit bill.assemblies)
+  bill
+}
+
+fn random_assembly(edit rng: random.Rng, number: Int) -> Assembly {
+  var assembly = Assembly { name: "part {number}" }
+  for step in 0..rng.below(4) {
+    assembly.operations.push(Operation {
+      name: "step {step}",
+      work_center: "center {rng.below(2)}",
+      setup_minutes: Minutes.units(rng.below(3) * 12_500_000),
+      run_minutes: Minutes.units(rng.below(5 * million)),
+      yield: Yield.units(million - rng.below(8) * 50_000),
+    })
+  }
+
+  for _ in 0..1 + rng.below(3) {
+    step = rng.below(assembly.operations.size + 1)
+    assembly.components.push(Component {
+      part: "part {number + 1 + rng.below(7 - number)}",
+      quantity: Quantity.units((1 + rng.below(12)) * 250_000),
+      operation: assembly.operations.get(step)?.name,
+    })
+  }
+
+  assembly
+}
+
+// An order for "part 0".
+type Model { bill: Bill, quantity: Int }
+
+// The whole units of a part that the order needs, over all of its uses.
+fn Model.needed(self, name: Str) -> Int {
+  var millionths = if name == "part 0" { @quantity * million } else { 0 }
+  for assembly in @bill.assemblies {
+    for component in assembly.components {
+      if component.part != name { continue }
+      step = assembly.operations.find_where(operation => component.operation == operation.name)
+      millionths += component.quantity.units * @started(assembly, step else 0)
+    }
+  }
+
+  millionths.ceil_div(million)
+}
+
+// Counts up until there are enough.
+fn Model.started(self, assembly: Assembly, step: Int) -> Int {
+  needed = @needed(assembly.name)
+  var started = needed
+  while survivors(started, assembly.operations[step..]) < needed { started += 1 }
+  started
+}
+
+fn survivors(started: Int, operations: [Operation]) -> Int {
+  var left = started
+  for operation in operations { left = left * operation.yield.units / million }
+  left
+}
+
+fn to_cents(numerator: i128, denominator: i128) -> Money {
+  Money.units(Int((200 * numerator + denominator) / (2 * denominator)))
+}
+
+// Adds up all that the shop pays out, with no thought for which assembly it's for.
+fn Model.cost(self) -> Cost {
+  var material: Money = 0, labor: Money = 0, overhead: Money = 0
+  for part in @bill.purchased {
+    needed = @needed(part.name)
+    if needed == 0 { continue }
+    prices = part.prices.sorted_by(offer => offer.from)
+    offer = prices.last_where(offer => offer.from <= needed) else prices[0]
+    material += to_cents(i128(max(needed, offer.from)) * offer.price.units, million)
+  }
+
+  for assembly in @bill.assemblies {
+    if @needed(assembly.name) == 0 { continue }
+    for step, operation in assembly.operations {
+      center = @bill.work_centers.first_where(center => center.name == operation.work_center)
+        else panic("every center is defined")
+      run_time = operation.run_minutes.units * @started(assembly, step)
+      for time in [operation.setup_minutes.units, run_time] {
+        labor += to_cents(i128(time) * center.labor_rate.units, 60 * million * million)
+        overhead += to_cents(i128(time) * center.overhead_rate.units, 60 * million * million)
+      }
+    }
+  }
+
+  Cost { material, labor, overhead }
+}
+
+type Order = Int where 1 <= it <= 40
+
+fn all_lines(estimate: Estimate) -> List<Line> {
+  estimate.breakdown + estimate.shared_assemblies.flat_map(lines => lines)
+}
+
+fn sum(lines: [Line]) -> Cost {
+  Cost {
+    material: lines.sum(line => line.cost.material),
+    labor: lines.sum(line => line.cost.labor),
+    overhead: lines.sum(line => line.cost.overhead),
+  }
+}
+
+test "costs and quantities match the model" (seed: u64, quantity: Order) {
+  model = Model { bill: random_bill(seed), quantity }
+  estimate = rollup.estimate(model.bill, "part 0", quantity)
+  expect estimate.cost == model.cost()
+
+  for assembly in model.bill.assemblies {
+    shown = all_lines(estimate).filter_map(line => {
+      if line.name == assembly.name and line.kind is :assembly(_, started) { started } else { none }
+    })
+
+    expect shown == [model.started(assembly, 0)].filter(started => started > 0)
+  }
+
+  expect estimate.purchased_parts.map(part => (part.name, part.needed.to_int(:ceiling)))
+    == model.bill.purchased
+      .map(part => (Text(part.name), model.needed(part.name)))
+      .filter(((_, needed)) => needed > 0)
+}
+
+test "each assembly's line is the sum of the lines under it" (seed: u64, quantity: Order) {
+  estimate = rollup.estimate(random_bill(seed), "part 0", quantity)
+  expect estimate.breakdown[0].cost == estimate.cost
+
+  lines = all_lines(estimate)
+  for at, line in lines {
+    rest = lines[at + 1..]
+    below = rest[..rest.find_where(other => other.depth <= line.depth) else rest.size]
+    if line.kind is :assembly(_, _) {
+      expect line.cost == sum(below.filter(other => other.depth == line.depth + 1))
+    } else {
+      expect below.is_empty()
+    }
+  }
+}
+
+test "a part's uses add up to its batch or its purchase" (seed: u64, quantity: Order) {
+  estimate = rollup.estimate(random_bill(seed), "part 0", quantity)
+  uses = all_lines(estimate).filter(line => line.depth > 0)
+  for lines in estimate.shared_assemblies {
+    expect sum(uses.filter(line => line.name == lines[0].name)) == lines[0].cost
+  }
+
+  for part in estimate.purchased_parts {
+    expect sum(uses.filter(line => line.name == part.name)) == Cost { material: part.purchase.cost }
+  }
+}
