@@ -35,3 +35,10 @@ test "a unit cost that's too large to hold is refused" {
   crown = bill([part("gem", 1_000_000_000_000)], [assembly("crown", [component("gem", 1000)])])
   expect estimate(crown, "crown", 1) fails :too_large("crown")
 }
+
+test "a bill can nest far deeper than the stack would allow" {
+  depth = 50_000
+  chain = List.filled_by(depth, level => assembly("{level}", [component("{level + 1}")]))
+  found = estimate(bill([part("{depth}", 2)], chain), "0", 3)
+  expect found.cost == Cost { material: 6 } and found.breakdown.last()?.depth == depth
+}

@@ -1,0 +1,37 @@
+#!/bin/sh
+# Runs very wide and very deep bills through the built program, $PROGRAM.
+set -eu
+
+# Prints a bill of $1 assemblies, a0 and so on. Each takes a bolt, a minute's work, and $2 of the
+# assemblies after it, as in a heap. If $3 is 1, the last one also takes a0.
+bill() {
+  awk -v count="$1" -v width="$2" -v looped="$3" 'BEGIN {
+    print "{\"work_centers\": [{\"name\": \"bench\", \"labor_rate\": 60, \"overhead_rate\": 30}],"
+    print "\"purchased\": [{\"name\": \"bolt\", \"prices\":"
+    print "  [{\"from\": 1, \"price\": 1}, {\"from\": " count ", \"price\": 0.25}]}],"
+    print "\"assemblies\": ["
+    for (i = 0; i < count; i++) {
+      printf "%s{\"name\": \"a%d\", \"components\": [{\"part\": \"bolt\", \"quantity\": 1}", i ? "," : "", i
+      for (j = i * width + 1; j <= i * width + width && j < count; j++)
+        printf ", {\"part\": \"a%d\", \"quantity\": 1}", j
+      if (looped && i == count - 1) printf ", {\"part\": \"a0\", \"quantity\": 1}"
+      print "], \"operations\": [{\"name\": \"fit\", \"work_center\": \"bench\", \"run_minutes\": 1}]}"
+    }
+    print "]}"
+  }'
+}
+
+# With the bolts at their break, each assembly costs 1.75.
+expect_total() {
+  bill "$1" "$2" 0 | "$PROGRAM" - a0 1 > out
+  grep -q "^Cost of 1  *$3\$" out || { echo "expected $3, but got: $(tail -n 2 out)"; exit 1; }
+}
+
+expect_total 100000 10 175,000.00
+expect_total 100000 100000 175,000.00
+expect_total 1000 1 1,750.00
+
+code=0
+bill 100000 1 1 | "$PROGRAM" - a0 1 > out 2> err || code=$?
+[ "$code" = 1 ] || { echo "a long loop: expected exit code 1, but got $code"; exit 1; }
+grep -qF '"a99999" -> "a0"' err || { echo "a long loop wasn't shown to its end"; exit 1; }
