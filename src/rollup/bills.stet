@@ -58,4 +58,4 @@ pub data Operation {
 
 // Reads a bill from JSON. An unknown field is refused, since a misspelled "yield" would otherwise
 // make the batch look cheaper than it is.
-pub fn Bill.from_json(source: [u8]) -> Bill { json.decode_strict<Bill>(source) }
+pub fn Bill.from_json(source: [u8]) -> Bill fails json.Error { json.decode_strict<Bill>(source) }

@@ -13,7 +13,7 @@ pub fn Cost.total(self) -> Money {
 }
 
 // Returns none if the total is too large to hold.
-pub fn Cost.of(material: Money, labor: Money, overhead: Money) -> Cost? {
+fn Cost.of(material: Money, labor: Money, overhead: Money) -> Cost? {
   _ = try material.checked_add(labor)?.checked_add(overhead)
   Cost { material, labor, overhead }
 }

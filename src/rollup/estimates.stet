@@ -23,7 +23,8 @@ pub data Estimate {
 // `needed` is the part's combined quantity.
 pub data PartToBuy { name: Text, needed: Quantity, purchase: Purchase }
 
-pub fn Estimate.of(bill: Bill, product: Str, quantity: OrderQuantity) -> Estimate fails Problem {
+internal fn Estimate.of(bill: Bill, product: Str, quantity: OrderQuantity) -> Estimate
+    fails Problem {
   claim if succeeds {
     result.unit_cost.units * quantity >= result.cost.total().units * 100
   }
