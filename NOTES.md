@@ -22,3 +22,23 @@ SPEC.md is silent on these. Each has the answer that the program gives today.
 5. The breakdown adds up. In each column, an assembly's line is the sum of the lines under it.
 6. An assembly that contains itself is never costed. It's refused, and the loop is shown.
 7. A bill that's unclear, or a number that's too large, is refused and never guessed at.
+
+## Other rules
+- Nothing is in stock, and nothing left over has a value. The order pays for every whole unit that's
+  bought or made, and scrap is neither reworked nor sold.
+- Part of a good unit doesn't count. Yields are applied one operation at a time, so 10 good units
+  through two yields of 0.9 take 14 and not 13.
+- A yield is taken as exact. Nothing is added for the chance of a bad run.
+- A unit that's scrapped at an operation has used that operation's full run time and components.
+- Money has two decimal places and one currency. Half a cent rounds up. Labor and overhead are each
+  rounded once for a setup and once for a run. The cost of each is rounded up to four places.
+- Any part can be ordered, including a purchased one. The quantity is a whole number, at least 1.
+- The whole bill is checked, so a loop or a mistake refuses it even if the product doesn't use that
+  part. Only the first problem is reported.
+- These are refused: an unknown field, a name that's blank or not defined, two parts or two work
+  centers of one name, two prices from one quantity, and an assembly with no components and no
+  operations. Names are compared exactly, including their case.
+- An assembly may list a part twice, which counts as two uses. Its operations may share a name,
+  unless a component is added at that name.
+- A part's combined quantity, and an operation's minutes, can be up to about 9 trillion. A batch can
+  cost up to about 92 quadrillion, and one unit a hundredth of that. More is refused as too large.
