@@ -1,0 +1,34 @@
+#!/bin/sh
+# Adds the library to a new project, and runs the example there, both just as README.md shows. A
+# package has stricter rules for what it exports than a folder has, so nothing else would notice if
+# one were broken.
+set -eu
+
+project=$(cd "$(dirname "$0")/.." && pwd)
+mkdir -p costing/src
+cp -R "$project/src/rollup" costing/src/
+stet new shop tool empty
+cd shop
+
+add_command=$(grep '^    stet add ' "$project/README.md")
+$add_command
+awk '/^```/ { is_example = ($0 == "```stet"); next } is_example' "$project/README.md" > src/main.stet
+stet run src/main.stet > ../out
+
+# Forty legs take 45 starts, which is 23 dowels and an hour and a half at the lathe.
+diff - ../out <<'END'
+leg: 158.50
+  dowel: 46.00
+  turn: 112.50
+Item                Needed  Started  Material  Labor  Overhead   Total
+leg                     40       45     46.00  45.00     67.50  158.50
+  dowel               22.5              46.00   0.00      0.00   46.00
+  turn: 2 min each      40       45      0.00  45.00     67.50  112.50
+
+Purchased part  Needed  Bought  Break  Price   Cost
+dowel             22.5      23     1+   2.00  46.00
+
+Cost of 40    158.50
+Cost of each  3.9625
+
+END
