@@ -40,5 +40,6 @@ SPEC.md is silent on these. Each has the answer that the program gives today.
   operations. Names are compared exactly, including their case.
 - An assembly may list a part twice, which counts as two uses. Its operations may share a name,
   unless a component is added at that name.
-- A part's combined quantity, and an operation's minutes, can be up to about 9 trillion. A batch can
-  cost up to about 92 quadrillion, and one unit a hundredth of that. More is refused as too large.
+- A part's combined quantity, and the minutes of a setup or of a whole run, can be up to about 9
+  trillion, and the units started at an operation a million times that. A batch can cost up to about
+  92 quadrillion, and one unit a hundredth of that. More is refused as too large, and less never is.

@@ -54,3 +54,25 @@ test "a value that makes no sense is refused where it stands" {
 
   expect verdict(source).starts_with("\"{path}\": ")
 }
+
+test "the largest numbers are read exactly, and larger ones are refused" {
+  largest = with_prices(`[{"from": 9223372036854775807, "price": 9223372036854.775807}]`)
+  expect Bill.from_json(largest).purchased[0].prices
+    == [PriceBreak { from: 9_223_372_036_854_775_807, price: 9_223_372_036_854.775807 }]
+  expect verdict(with_prices(`[{"from": 9223372036854775808, "price": 1}]`))
+    == `"purchased[0].prices[0].from": is out of range`
+  expect verdict(
+    with_prices(`[{"from": 1, "price": ` + each("9223372036854.775808", "1e30") + "}]")
+  ) == `"purchased[0].prices[0].price": is out of range`
+}
+
+test "a field that's given twice, or as null, isn't guessed at" {
+  expect verdict(with_operation(`"yield": 0.5, "yield": 1`))
+    == `"assemblies[0].operations[0].yield": appears twice`
+  expect verdict(with_operation(`"yield": null`)) == `"assemblies[0].operations[0].yield": is null`
+}
+
+test "a rate that's left out isn't taken as free" {
+  expect verdict(`{"work_centers": [{"name": "saw", "labor_rate": 30}]}`)
+    == `"work_centers[0].overhead_rate": is needed`
+}

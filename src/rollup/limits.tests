@@ -1,0 +1,89 @@
+// Tries each limit in NOTES.md from both sides: the last order that fits gets the right answer, and
+// the next is refused. The numbers are written out, so that they can't follow a change in the code.
+import ./rollup { Bill, Cost, Minutes, Quantity, Rate, estimate }
+import ./samples { assembly, bill, component, operation, part }
+
+test "an order can be as large as a combined quantity" {
+  rods = bill([part("rod", 1)], [])
+  expect estimate(rods, "rod", 9_223_372_036_854).cost == Cost { material: 9_223_372_036_854 }
+  expect estimate(rods, "rod", 9_223_372_036_855) fails :too_large("rod")
+}
+
+fn with_rods(uses: [Quantity]) -> Bill {
+  bill([part("rod", 1)], [assembly("top", uses.map(quantity => component("rod", quantity)))])
+}
+
+test "one use can take the largest quantity" {
+  expect estimate(with_rods([1_317_624_576_693.539401]), "top", 7).purchased_parts[0].needed
+    == 9_223_372_036_854.775807
+  expect estimate(with_rods([1_317_624_576_693.539402]), "top", 7) fails :too_large("top")
+}
+
+test "several uses can add up to the largest quantity" {
+  found = estimate(with_rods([9_223_372_036_854, 0.775807]), "top", 1)
+  expect found.purchased_parts[0].needed == 9_223_372_036_854.775807
+  expect found.cost == Cost { material: 9_223_372_036_855 }
+  expect estimate(with_rods([9_223_372_036_854, 0.775808]), "top", 1) fails :too_large("rod")
+}
+
+test "more units can be started than a quantity could hold" {
+  sift = operation("sift", yield: 0.000001)
+  dust = bill([], [assembly("dust", [], [sift, sift])])
+  expect estimate(dust, "dust", 9_223_372).breakdown[0].kind
+    == :assembly(9_223_372, 9_223_372_000_000_000_000)
+  expect estimate(dust, "dust", 9_223_373) fails :too_large("dust")
+}
+
+fn with_run(run: Minutes) -> Bill {
+  bill([], [assembly("top", [], [operation("fit", run: run, yield: 0.9)])])
+}
+
+// Six good units take seven starts.
+test "a run can take the most minutes, counting the units that are scrapped" {
+  expect estimate(with_run(1_317_624_576_693.539401), "top", 6).cost
+    == Cost { labor: 9_223_372_036_854.78, overhead: 4_611_686_018_427.39 }
+  expect estimate(with_run(1_317_624_576_693.539402), "top", 6) fails :too_large("top")
+}
+
+test "a setup's minutes don't count toward its run's limit" {
+  most: Minutes = 9_223_372_036_854.775807
+  slow = bill([], [assembly("top", [], [operation("fit", setup: most, run: most)])])
+  expect estimate(slow, "top", 1).cost
+    == Cost { labor: 18_446_744_073_709.56, overhead: 9_223_372_036_854.78 }
+}
+
+test "one purchase can cost the largest amount" {
+  expect estimate(bill([part("gem", 141_972_949_369.51)], []), "gem", 649_657).cost
+    == Cost { material: 92_233_720_368_547_758.07 }
+  expect estimate(bill([part("gem", 141_972_949_369.510001)], []), "gem", 649_657) fails :too_large(
+    "gem"
+  )
+}
+
+// The whole order takes one box, and a setup that costs 1.00 in labor and 0.50 in overhead.
+fn crowns(gems_each: Quantity, box_price: Rate) -> Bill {
+  parts = [component("gem", gems_each), component("box", 0.000001)]
+  bill(
+    [part("gem", 1_000_000_000), part("box", box_price)],
+    [assembly("crown", parts, [operation("set", setup: 1)])],
+  )
+}
+
+test "a batch can cost the largest amount, under all three headings together" {
+  expect estimate(crowns(92_233.72, 368_547_756.57), "crown", 1000).cost
+    == Cost { material: 92_233_720_368_547_756.57, labor: 1, overhead: 0.5 }
+  expect estimate(crowns(92_233.72, 368_547_756.58), "crown", 1000) fails :too_large("crown")
+}
+
+test "one unit can cost a hundredth of the largest amount" {
+  expect estimate(crowns(922_337, 203_685_476.08), "crown", 1).unit_cost == 922_337_203_685_477.58
+  expect estimate(crowns(922_337, 203_685_476.09), "crown", 1) fails :too_large("crown")
+
+  largest = estimate(crowns(922_337.2, 368_547_756.57), "crown", 100)
+  expect largest.unit_cost == 922_337_203_685_477.5807
+  expect rollup.report(largest).contains("92,233,720,368,547,758.07")
+}
+
+test "a part that the order doesn't need can't make it too large" {
+  expect estimate(crowns(9_000_000_000_000, 2), "box", 1000).cost == Cost { material: 2000 }
+}
