@@ -3,6 +3,9 @@ import ./bills {
   Assembly, Bill, Component, Name, Operation, PriceBreaks, PurchasedPart, Quantity, WorkCenter,
   Yield,
 }
+import ./mistakes {
+  assembly_has_mistake, breaks_from, has_distinct_breaks, has_mistake, is_clear, part_names,
+}
 import ./problems { Problem }
 
 // A part of either kind. A purchased part has prices, and an assembly has steps and inputs.
@@ -17,28 +20,156 @@ pub data Input { item: Size, quantity: Quantity, step: Size }
 
 pub fn Item.yields(self) -> List<Yield> { @steps.map(step => step.operation.yield) }
 
+// Whether `item` is one of the bill's parts, with nothing added, dropped or changed. `names` says
+// which part is at each position.
+pub spec fn is_item_of(item: Item, bill: Bill, names: [Name]) -> Bool {
+  (any part in bill.purchased { is_purchased_item(item, part) })
+    or any assembly in bill.assemblies { is_assembly_item(item, assembly, bill, names) }
+}
+
+pub spec fn is_purchased_item(item: Item, part: PurchasedPart) -> Bool {
+  item.name == part.name
+    and item.prices == part.prices
+    and item.steps.is_empty()
+    and item.inputs.is_empty()
+}
+
+pub spec fn is_assembly_item(item: Item, assembly: Assembly, bill: Bill, names: [Name]) -> Bool {
+  Assembly { name, components, operations } = assembly
+  if item.steps.size != operations.size or item.inputs.size != components.size { return false }
+
+  has_its_operations = every at, step in item.steps {
+    step.operation == operations[at]
+      and step.center.name == operations[at].work_center
+      and bill.work_centers.has(step.center)
+  }
+
+  has_its_components = every at, input in item.inputs {
+    input.item < names.size
+      and names[input.item] == components[at].part
+      and input.quantity == components[at].quantity
+      and is_added_at(components[at], operations, input.step)
+  }
+
+  item.name == name and item.prices is none and has_its_operations and has_its_components
+}
+
+spec fn is_added_at(component: Component, operations: [Operation], step: Size) -> Bool {
+  name = component.operation else return step == 0
+  step < operations.size and operations[step].name == name
+}
+
 // Returns the purchased parts and then the assemblies, in the bill's order.
 pub fn resolve(bill: Bill) -> List<Item> fails Problem {
+  claim if fails problem { has_mistake(bill, problem) }
+  claim if succeeds { is_clear(bill) }
+  claim if succeeds {
+    result.size == bill.purchased.size + bill.assemblies.size
+      and (every at, part in bill.purchased { is_purchased_item(result[at], part) })
+      and every at, assembly in bill.assemblies {
+        is_assembly_item(result[bill.purchased.size + at], assembly, bill, part_names(bill))
+      }
+  }
+
+  centers = centers_by_name(bill)
+  positions = positions_by_name(bill)
+  var items = List<Item>()
+  for done, part in bill.purchased {
+    invariant items.size == done
+    invariant every at in 0..done { is_purchased_item(items[at], bill.purchased[at]) }
+    invariant every at in 0..done { has_distinct_breaks(bill.purchased[at].prices) }
+
+    items.push(purchased_item(part))
+  }
+
+  for done, assembly in bill.assemblies {
+    invariant items.size == bill.purchased.size + done
+    invariant every at, part in bill.purchased { is_purchased_item(items[at], part) }
+    invariant every at in 0..done {
+      is_assembly_item(items[bill.purchased.size + at], bill.assemblies[at], bill, part_names(bill))
+    }
+
+    invariant every at in 0..done {
+      every problem: Problem { not assembly_has_mistake(bill.assemblies[at], bill, problem) }
+    }
+
+    items.push(assembly_item(assembly, positions, centers, proof_only(bill)))
+  }
+
+  items
+}
+
+spec fn has_centers(centers: Map<Text, WorkCenter>, listed: [WorkCenter]) -> Bool {
+  (every center in listed { centers.has(center.name) })
+    and every name, center in centers { center.name == name and listed.has(center) }
+}
+
+fn centers_by_name(bill: Bill) -> Map<Text, WorkCenter> fails Problem {
+  claim if fails problem { has_mistake(bill, problem) }
+  claim if succeeds { has_centers(result, bill.work_centers) }
+  claim if succeeds {
+    every name: Text { not has_mistake(bill, :duplicate_work_center(name)) }
+  }
+
   var centers = Map<Text, WorkCenter>()
-  for center in bill.work_centers {
+  for at, center in bill.work_centers {
+    invariant has_centers(centers, bill.work_centers[..at])
+    invariant every name: Text {
+      bill.work_centers[..at].count(other => other.name == name)
+        == if centers.has(name) { 1 } else { 0 }
+    }
+
     if centers.has(center.name) { fail :duplicate_work_center(center.name) }
     centers[center.name] = center
+  }
+
+  centers
+}
+
+spec fn has_positions(positions: Map<Text, Size>, names: [Name]) -> Bool {
+  (every at, name in names { positions.get(name) == at })
+    and every name, at in positions { at < names.size and names[at] == name }
+}
+
+fn positions_by_name(bill: Bill) -> Map<Text, Size> fails Problem {
+  claim if fails problem { has_mistake(bill, problem) }
+  claim if succeeds { has_positions(result, part_names(bill)) }
+  claim if succeeds {
+    every name: Text { not has_mistake(bill, :duplicate_part(name)) }
   }
 
   names = bill.purchased.map(part => part.name) + bill.assemblies.map(assembly => assembly.name)
   var positions = Map<Text, Size>()
   for position, name in names {
+    invariant has_positions(positions, names[..position])
+    invariant every wanted: Text {
+      names[..position].count(other => other == wanted) == if positions.has(wanted) { 1 } else { 0 }
+    }
+
     if positions.has(name) { fail :duplicate_part(name) }
     positions[name] = position
   }
 
-  bill.purchased.map(purchased_item)
-    + bill.assemblies.map(assembly => assembly_item(assembly, positions, centers))
+  positions
 }
 
 fn purchased_item(part: PurchasedPart) -> Item fails Problem {
+  claim if succeeds {
+    is_purchased_item(result, part) and has_distinct_breaks(part.prices)
+  }
+
+  claim if fails problem {
+    problem is :duplicate_price_break(name, from)
+      and name == part.name
+      and breaks_from(part.prices, from) > 1
+  }
+
   var quantities = Set<Int>()
-  for offer in part.prices {
+  for at, offer in part.prices {
+    invariant every from: Int {
+      breaks_from(part.prices[..at], from) == if quantities.has(from) { 1 } else { 0 }
+    }
+
     if quantities.has(offer.from) { fail :duplicate_price_break(part.name, offer.from) }
     quantities.add(offer.from)
   }
@@ -50,7 +181,15 @@ fn assembly_item(
   assembly: Assembly,
   positions: Map<Text, Size>,
   centers: Map<Text, WorkCenter>,
+  bill: ProofOnly<Bill>,
 ) -> Item fails Problem {
+  proved require has_positions(positions, part_names(bill)), has_centers(centers, bill.work_centers)
+  claim if fails problem { assembly_has_mistake(assembly, bill, problem) }
+  claim if succeeds { is_assembly_item(result, assembly, bill, part_names(bill)) }
+  claim if succeeds {
+    every problem: Problem { not assembly_has_mistake(assembly, bill, problem) }
+  }
+
   Assembly { name, components, operations } = assembly
 
   // One that nobody has filled in yet would otherwise be quoted as free.
