@@ -1,8 +1,9 @@
 // Puts a product's parts in an order that one pass can work through, and refuses a bill with a
 // loop.
-import graph
 import ./bills { Bill }
 import ./items { Item }
+import ./mistakes { has_mistake, is_fair_refusal }
+import ./nesting
 import ./problems { Problem }
 
 // The product, and then all that goes into it. Every assembly comes before its components, so
@@ -14,16 +15,15 @@ pub data Catalog { items: List<Item> }
 
 // The whole bill is checked, including the parts that this product doesn't use.
 pub fn Catalog.of(bill: Bill, product: Str) -> Catalog fails Problem {
-  unordered = items.resolve(bill)
-  contents = graph.Graph.of_lists(unordered.map(item => item.inputs.map(input => Int(input.item))))
-  components_first = contents.reverse_toposort() catch cycle {
-    names = cycle.nodes.map(node => Text(unordered[node].name))
-    fail :contains_itself(names + [names[0]])
+  claim if fails problem { is_fair_refusal(problem, bill, product) }
+  claim if succeeds {
+    every problem: Problem { not has_mistake(bill, problem) }
   }
 
+  unordered = items.resolve(bill)
+  sorted = nesting.assemblies_first(unordered, proof_only(bill))
   top = unordered.find_where(item => item.name == product) else fail :unknown_product(product)
-  is_needed = contents.reached([top])
-  order = components_first.reversed().filter(node => is_needed[node])
+  order = nesting.needed_for(top, sorted, unordered)
   var positions = List<Size>.filled(unordered.size, 0)
   for position, node in order { positions[node] = position }
 

@@ -59,17 +59,19 @@ spec fn is_added_at(component: Component, operations: [Operation], step: Size) -
   step < operations.size and operations[step].name == name
 }
 
-// Returns the purchased parts and then the assemblies, in the bill's order.
+// Whether `items` has the bill's purchased parts and then its assemblies, in the bill's order.
+pub spec fn are_items_of(items: [Item], bill: Bill) -> Bool {
+  items.size == bill.purchased.size + bill.assemblies.size
+    and items.all_distinct(item => item.name)
+    and (every at, part in bill.purchased { is_purchased_item(items[at], part) })
+    and every at, assembly in bill.assemblies {
+      is_assembly_item(items[bill.purchased.size + at], assembly, bill, part_names(bill))
+    }
+}
+
 pub fn resolve(bill: Bill) -> List<Item> fails Problem {
   claim if fails problem { has_mistake(bill, problem) }
-  claim if succeeds { is_clear(bill) }
-  claim if succeeds {
-    result.size == bill.purchased.size + bill.assemblies.size
-      and (every at, part in bill.purchased { is_purchased_item(result[at], part) })
-      and every at, assembly in bill.assemblies {
-        is_assembly_item(result[bill.purchased.size + at], assembly, bill, part_names(bill))
-      }
-  }
+  claim if succeeds { is_clear(bill) and are_items_of(result, bill) }
 
   centers = centers_by_name(bill)
   positions = positions_by_name(bill)
@@ -96,6 +98,7 @@ pub fn resolve(bill: Bill) -> List<Item> fails Problem {
     items.push(assembly_item(assembly, positions, centers, proof_only(bill)))
   }
 
+  prove every at, item in items { item.name == part_names(bill)[at] }
   items
 }
 

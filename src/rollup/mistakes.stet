@@ -20,6 +20,12 @@ pub spec fn has_mistake(bill: Bill, problem: Problem) -> Bool {
   }
 }
 
+// Whether `problem` is a mistake that the bill has, or a product that it doesn't have.
+pub spec fn is_fair_refusal(problem: Problem, bill: Bill, product: Str) -> Bool {
+  :unknown_product(name) = problem else return has_mistake(bill, problem)
+  name == product and not part_names(bill).any(defined => defined == product)
+}
+
 // Whether the bill has no mistake, except perhaps a loop.
 pub spec fn is_clear(bill: Bill) -> Bool {
   every problem: Problem {

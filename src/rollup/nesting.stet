@@ -1,0 +1,192 @@
+// Works out which parts go into which, and refuses a bill with a loop. A part is known here by its
+// position among the items.
+import graph
+import ./bills { Bill }
+import ./items { Item, are_items_of }
+import ./mistakes { is_loop, lists, part_names }
+import ./problems { Problem }
+
+// Whether `order` has no part twice, and each is followed, somewhere, by all of its components.
+pub spec fn is_work_order(order: [u32], items: [Item]) -> Bool {
+  order.all_distinct(node => node) and every at, node in order {
+    node < items.size and every input in items[node].inputs {
+      any later in at + 1..order.size { order[later] == input.item }
+    }
+  }
+}
+
+// Returns every part, with each assembly before its components.
+pub fn assemblies_first(items: [Item], bill: ProofOnly<Bill>) -> List<u32> fails Problem {
+  proved require are_items_of(items, bill)
+  claim if succeeds {
+    is_work_order(result, items) and has_every_part(result, items)
+  }
+
+  claim if fails problem { problem is :contains_itself(names) and is_loop(names, bill) }
+  claim if succeeds {
+    every names: List<Text> { not is_loop(names, bill) }
+  }
+
+  proof inputs_are_the_components(items, bill)
+  order = sorted(items) catch cycle { fail :contains_itself(loop_names(cycle.nodes, items)) }
+  prove every names: List<Text> { not is_loop(names, bill) } by {
+    order_rules_out_loop(names, order, items, bill)
+  }
+
+  order
+}
+
+pub spec fn has_every_part(order: [u32], items: [Item]) -> Bool {
+  every node in 0..items.size {
+    any listed in order { listed == node }
+  }
+}
+
+fn sorted(items: [Item]) -> List<u32> fails graph.Cycle {
+  claim if succeeds {
+    is_work_order(result, items) and has_every_part(result, items)
+  }
+
+  uses = all_uses(items)
+  contents =
+    graph.Graph.from_edges(items.size, uses) else panic("a bill has at most 2^30 parts and uses")
+  order = contents.reverse_toposort()
+  prove every node in 0..items.size {
+    any listed in order { listed == node }
+  }
+
+  prove order.map(node => Int(node)).all_distinct(node => node) by {
+    pigeonhole(range_list(0, items.size), node => node, order.map(node => Int(node)))
+  }
+
+  prove order.all_distinct(node => node)
+  prove every at, node in order {
+    every input in items[node].inputs {
+      any earlier in 0..at { order[earlier] == input.item }
+    }
+  }
+
+  proof reversal_is_work_order(order, items)
+  order.reversed()
+}
+
+fn all_uses(items: [Item]) -> List<(Int, Int)> {
+  claim every outer, item in items {
+    every input in item.inputs { result.has((outer, input.item)) }
+  }
+
+  var uses = List<(Int, Int)>()
+  for outer, item in items {
+    invariant every done in 0..outer {
+      every input in items[done].inputs { uses.has((done, input.item)) }
+    }
+
+    for at, input in item.inputs {
+      invariant every done in 0..outer {
+        every other in items[done].inputs { uses.has((done, other.item)) }
+      }
+
+      invariant every done in 0..at { uses.has((outer, item.inputs[done].item)) }
+
+      uses.push((outer, input.item))
+    }
+  }
+
+  uses
+}
+
+// The graph library only tests that its cycles are real, so each link is checked here.
+fn loop_names(cycle: [u32], items: [Item]) -> List<Text> {
+  claim result.size >= 2 and result[0] == result[result.size - 1]
+  claim every at in 1..result.size { is_link(result[at - 1], result[at], items) }
+
+  first = cycle.first() else panic("a cycle has a part")
+  path = cycle + [first]
+  for at in 1..path.size {
+    is_real = items[path[at - 1]].inputs.any(input => input.item == path[at])
+    if not is_real { panic("each part in a cycle takes the next") }
+  }
+
+  path.map(node => Text(items[node].name))
+}
+
+spec fn is_link(outer: Str, inner: Str, items: [Item]) -> Bool {
+  any item in items {
+    item.name == outer
+      and any input in item.inputs { input.item < items.size and items[input.item].name == inner }
+  }
+}
+
+// Returns `top` and all that goes into it, in the same order as in `order`.
+pub fn needed_for(top: Size, order: [u32], items: [Item]) -> List<u32> {
+  var is_needed = List.filled(items.size, false), needed = List<u32>()
+  is_needed[top] = true
+  for node in order {
+    if not is_needed[node] { continue }
+    needed.push(node)
+    for input in items[node].inputs { is_needed[input.item] = true }
+  }
+
+  needed
+}
+
+proof fn reversal_is_work_order(order: [u32], items: [Item]) {
+  require order.all_distinct(node => node), has_every_part(order, items)
+  require every at, node in order {
+    node < items.size and every input in items[node].inputs {
+      any earlier in 0..at { order[earlier] == input.item }
+    }
+  }
+
+  claim is_work_order(order.reversed(), items) and has_every_part(order.reversed(), items)
+
+  prove every at, node in order { order.reversed()[order.size - 1 - at] == node }
+}
+
+proof fn inputs_are_the_components(items: [Item], bill: Bill) {
+  require are_items_of(items, bill)
+  claim every outer: Text {
+    every inner: Text { is_link(outer, inner, items) == lists(bill, outer, inner) }
+  }
+
+  prove every at, item in items { item.name == part_names(bill)[at] }
+  prove every outer: Text {
+    every inner: Text {
+      if is_link(outer, inner, items) { lists(bill, outer, inner) }
+    }
+  }
+
+  prove every outer: Text {
+    every inner: Text {
+      if lists(bill, outer, inner) { is_link(outer, inner, items) }
+    }
+  }
+}
+
+spec fn rank(name: Str, order: [u32], items: [Item]) -> Int {
+  order.find_where(node => node < items.size and items[node].name == name) else order.size
+}
+
+proof fn link_goes_forward(outer: Str, inner: Str, order: [u32], items: [Item]) {
+  require items.all_distinct(item => item.name),
+    is_work_order(order, items),
+    has_every_part(order, items)
+  require is_link(outer, inner, items)
+  claim rank(outer, order, items) < rank(inner, order, items)
+
+  prove every at, node in order { rank(items[node].name, order, items) == at }
+}
+
+proof fn order_rules_out_loop(names: [Text], order: [u32], items: [Item], bill: Bill) {
+  require are_items_of(items, bill), is_work_order(order, items), has_every_part(order, items)
+  claim not is_loop(names, bill)
+
+  if is_loop(names, bill) {
+    inputs_are_the_components(items, bill)
+    prove every at in 1..names.size {
+      rank(names[0], order, items) < rank(names[at], order, items)
+    } by {
+      link_goes_forward(names[at - 1], names[at], order, items)
+    }
+  }
+}
