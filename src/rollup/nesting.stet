@@ -117,17 +117,64 @@ spec fn is_link(outer: Str, inner: Str, items: [Item]) -> Bool {
   }
 }
 
+pub spec fn takes(item: Item, part: Int) -> Bool {
+  any input in item.inputs { input.item == part }
+}
+
+// Whether each part in `order` but `top` goes into an earlier one.
+pub spec fn has_nothing_extra(order: [u32], top: Int, items: [Item]) -> Bool {
+  every at, node in order {
+    node == top or any earlier in 0..at {
+      order[earlier] < items.size and takes(items[order[earlier]], node)
+    }
+  }
+}
+
 // Returns `top` and all that goes into it, in the same order as in `order`.
 pub fn needed_for(top: Size, order: [u32], items: [Item]) -> List<u32> {
+  proved require top < items.size, is_work_order(order, items), has_every_part(order, items)
+  claim result.size > 0 and result[0] == top
+  claim is_work_order(result, items) and has_nothing_extra(result, top, items)
+
   var is_needed = List.filled(items.size, false), needed = List<u32>()
   is_needed[top] = true
-  for node in order {
+  for done, node in order {
+    invariant is_needed.size == items.size and is_needed[top]
+    invariant every part in needed {
+      part < items.size and any earlier in 0..done { order[earlier] == part }
+    }
+
+    invariant needed.all_distinct(part => part) and has_nothing_extra(needed, top, items)
+    invariant every part in 0..items.size {
+      if is_needed[part] {
+        part == top or any outer in needed { takes(items[outer], part) }
+      }
+    }
+
+    invariant if needed.is_empty() {
+      any later in done..order.size { order[later] == top }
+    }
+
+    invariant every at, outer in needed {
+      every input in items[outer].inputs {
+        (any later in at + 1..needed.size { needed[later] == input.item })
+          or (any later in done..order.size { order[later] == input.item })
+            and is_needed[input.item]
+      }
+    }
+
     if not is_needed[node] { continue }
     needed.push(node)
-    for input in items[node].inputs { is_needed[input.item] = true }
+    mark_inputs(edit is_needed, items[node])
   }
 
   needed
+}
+
+fn mark_inputs(edit is_needed: [Bool], item: Item) {
+  claim every part, now in is_needed { now == ((old is_needed)[part] or takes(item, part)) }
+
+  for input in item.inputs { is_needed[input.item] = true }
 }
 
 proof fn reversal_is_work_order(order: [u32], items: [Item]) {
