@@ -1,6 +1,6 @@
 // The backward pass: from the order, down through the assemblies, to how many of each part to start
 // or buy. A part gets one job for all of its uses.
-import ./bills { Count, OrderQuantity, Quantity }
+import ./bills { Count, OrderQuantity, Quantity, Yield }
 import ./catalogs { Catalog }
 import ./items { Item }
 import ./problems { Problem }
@@ -56,6 +56,10 @@ pub spec fn is_right_plan(jobs: [Job], catalog: Catalog, quantity: Int) -> Bool 
   }
 }
 
+pub spec fn can_be_planned(catalog: Catalog, quantity: Int) -> Bool {
+  any jobs: List<Job> { is_right_plan(jobs, catalog, quantity) }
+}
+
 // Whether each job draws only on later ones, and the draws use up all of every job but the first.
 pub spec fn is_balanced(jobs: [Job]) -> Bool {
   every at, job in jobs {
@@ -71,8 +75,17 @@ pub fn times(each_unit: Quantity, count: Count) -> Quantity? {
 
 fn plan_job(item: Item, demand: Quantity) -> Job? {
   claim if result is some(job) { job.demand == demand and is_right_job(job, item) }
+  claim if result is none {
+    every job: Job { job.demand != demand or not is_right_job(job, item) }
+  }
 
   flow = try yields.flow(demand.to_int(:ceiling), item.yields())
+  prove every job: Job {
+    if job.demand == demand and is_right_job(job, item) { job.flow == flow }
+  } by {
+    one_right_flow(job.flow, flow, item.steps.map(step => step.operation.yield))
+  }
+
   var draws = List<Draw>()
   for input in item.inputs {
     draws.push(Draw { item: input.item, quantity: try times(input.quantity, flow[input.step]) })
@@ -86,7 +99,17 @@ fn add_draws(edit demands: [Quantity], draws: [Draw], catalog: Catalog) fails Pr
     every at, demand in demands { demand.units == (old demands)[at].units + drawn(draws, at) }
   }
 
-  for draw in draws {
+  claim if fails problem {
+    problem is :too_large(_)
+      and any at, demand in old demands { demand.units + drawn(draws, at) > Int.max_value() }
+  }
+
+  for done, draw in draws {
+    invariant demands.size == (old demands).size and every at, demand in demands {
+      demand.units == (old demands)[at].units + drawn(draws[..done], at)
+    }
+
+    prove drawn(draws, draw.item) >= drawn(draws[..done], draw.item) + draw.quantity.units
     demands[draw.item] = demands[draw.item].checked_add(draw.quantity)
       else fail :too_large(catalog.items[draw.item].name)
   }
@@ -96,6 +119,11 @@ fn add_draws(edit demands: [Quantity], draws: [Draw], catalog: Catalog) fails Pr
 pub fn plan(catalog: Catalog, quantity: OrderQuantity) -> List<Job> fails Problem {
   claim if succeeds {
     is_right_plan(result, catalog, quantity) and is_balanced(result)
+  }
+
+  // It's only refused if the right plan has a number that a Job can't hold.
+  claim if fails problem {
+    problem is :too_large(_) and not can_be_planned(catalog, quantity)
   }
 
   var demands = List<Quantity>.filled(catalog.items.size, 0), jobs = List<Job>()
@@ -112,10 +140,121 @@ pub fn plan(catalog: Catalog, quantity: OrderQuantity) -> List<Job> fails Proble
       demand.units == ordered(at, quantity) + drawn_by(jobs, at)
     }
 
+    prove is_right_start(jobs, catalog, quantity)
+    prove every right: List<Job> {
+      if is_right_plan(right, catalog, quantity) {
+        right[position].demand == demands[position] and is_right_job(right[position], item)
+      }
+    } by {
+      next_demand_is_forced(jobs, right, catalog, quantity)
+    }
+
     job = plan_job(item, demands[position]) else fail :too_large(item.name)
+    prove every right: List<Job> {
+      if is_right_plan(right, catalog, quantity) {
+        every at, demand in demands {
+          demand.units + drawn(job.draws, at) <= right[at].demand.units
+        }
+      }
+    } by {
+      demands_only_grow(jobs, job, right, catalog, quantity)
+    }
+
     add_draws(edit demands, job.draws, catalog)
     jobs.push(job)
   }
 
   jobs
+}
+
+// Whether `jobs` is right for as many of the catalog's items as it covers.
+spec fn is_right_start(jobs: [Job], catalog: Catalog, quantity: Int) -> Bool {
+  jobs.size <= catalog.items.size and every at, job in jobs {
+    is_right_job(job, catalog.items[at])
+      and job.demand.units == ordered(at, quantity) + drawn_by(jobs, at)
+  }
+}
+
+proof fn one_right_flow(flow: [Count], other: [Count], step_yields: [Yield]) {
+  require flow.size == step_yields.size + 1,
+    other.size == flow.size,
+    flow[step_yields.size] == other[step_yields.size]
+  require every step in 0..step_yields.size {
+    yields.is_just_enough(flow[step], step_yields[step..], flow[step_yields.size])
+      and yields.is_just_enough(other[step], step_yields[step..], flow[step_yields.size])
+  }
+
+  claim flow == other
+
+  steps = step_yields.size
+  prove every step in 0..steps { flow[step] == other[step] } by {
+    prove yields.delivered(flow[step], step_yields[step..]) >= flow[steps]
+    prove yields.delivered(other[step], step_yields[step..]) >= flow[steps]
+  }
+}
+
+proof fn one_right_job(job: Job, other: Job, item: Item) {
+  require is_right_job(job, item), is_right_job(other, item), job.demand == other.demand
+  claim job == other
+
+  one_right_flow(job.flow, other.flow, item.steps.map(step => step.operation.yield))
+  prove job.draws == other.draws
+}
+
+proof fn only_earlier_jobs_draw(jobs: [Job], catalog: Catalog, quantity: Int, at: Int) {
+  require is_right_start(jobs, catalog, quantity), 0 <= at <= jobs.size
+  claim drawn_by(jobs, at) == drawn_by(jobs[..at], at)
+
+  prove every later in at..jobs.size { drawn(jobs[later].draws, at) == 0 } by {
+    prove every draw in jobs[later].draws { draw.item > at }
+  }
+
+  prove drawn_by(jobs[at..], at) == 0
+}
+
+// There's only one right plan, so any right start is the start of that.
+pub proof fn one_right_plan(
+  jobs: [Job],
+  right: [Job],
+  catalog: Catalog,
+  quantity: Int,
+  count: Int,
+) {
+  require is_right_start(jobs, catalog, quantity), is_right_plan(right, catalog, quantity)
+  require 0 <= count <= jobs.size
+  decreases count
+  claim jobs[..count] == right[..count]
+
+  if count > 0 {
+    last = count - 1
+    one_right_plan(jobs, right, catalog, quantity, last)
+    only_earlier_jobs_draw(jobs, catalog, quantity, last)
+    only_earlier_jobs_draw(right, catalog, quantity, last)
+    one_right_job(jobs[last], right[last], catalog.items[last])
+  }
+}
+
+proof fn next_demand_is_forced(jobs: [Job], right: [Job], catalog: Catalog, quantity: Int) {
+  require is_right_start(jobs, catalog, quantity),
+    is_right_plan(right, catalog, quantity),
+    jobs.size < right.size
+  claim right[jobs.size].demand.units == ordered(jobs.size, quantity) + drawn_by(jobs, jobs.size)
+
+  one_right_plan(jobs, right, catalog, quantity, jobs.size)
+  only_earlier_jobs_draw(right, catalog, quantity, jobs.size)
+}
+
+proof fn demands_only_grow(jobs: [Job], job: Job, right: [Job], catalog: Catalog, quantity: Int) {
+  require is_right_start(jobs, catalog, quantity),
+    is_right_plan(right, catalog, quantity),
+    jobs.size < right.size
+  require job.demand == right[jobs.size].demand, is_right_job(job, catalog.items[jobs.size])
+  claim every at in 0..right.size {
+    ordered(at, quantity) + drawn_by(jobs, at) + drawn(job.draws, at) <= right[at].demand.units
+  }
+
+  one_right_plan(jobs, right, catalog, quantity, jobs.size)
+  one_right_job(job, right[jobs.size], catalog.items[jobs.size])
+  prove right == jobs + [job] + right[jobs.size + 1..]
+  prove every at in 0..right.size { drawn_by(right[jobs.size + 1..], at) >= 0 }
 }

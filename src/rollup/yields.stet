@@ -32,6 +32,10 @@ fn units_to_start(good: Count, yield: Yield) -> Count? {
 // Returns the units to start at each operation, followed by the `good` units that leave the last.
 // It returns none if they're too many to count.
 pub fn flow(good: Count, yields: [Yield]) -> List<Count>? {
+  claim if result is none {
+    any step in 0..yields.size { delivered(Int.max_value(), yields[step..]) < good }
+  }
+
   claim if result is some(units) {
     units.size == yields.size + 1
       and units[yields.size] == good
@@ -40,6 +44,15 @@ pub fn flow(good: Count, yields: [Yield]) -> List<Count>? {
 
   var units = List<Count>.filled(yields.size + 1, good)
   for step in reverse 0..yields.size {
+    invariant units.size == yields.size + 1 and units[yields.size] == good
+    invariant every later in step..=yields.size {
+      is_just_enough(units[later], yields[later..], good)
+    }
+
+    prove if good_from(Int.max_value(), yields[step]) < units[step + 1] {
+      delivered(Int.max_value(), yields[step..]) < good
+    }
+
     units[step] = try units_to_start(units[step + 1], yields[step])
   }
 
