@@ -1,7 +1,7 @@
 // The forward pass: from the purchased parts up to the product, adding up what each job costs.
 import ./bills { Count, Minutes }
 import ./catalogs { Catalog }
-import ./costs { cents, Cost, Heading }
+import ./costs { all_cents, cents, cents_of_work, Cost, Heading, most_cents }
 import ./items { Item, Step }
 import ./plans { Draw, Job }
 import ./problems { Problem }
@@ -21,13 +21,12 @@ pub data Work { setup: Cost, run: Cost }
 
 // What's paid out for the job itself, leaving out its components.
 pub spec fn spent(batch: Batch, heading: Heading) -> Int {
-  bought = if heading is :material and batch.purchase is some(purchase) {
-    purchase.cost.units
-  } else {
-    0
-  }
+  paid(batch.purchase, batch.work, heading)
+}
 
-  bought + batch.work.sum(work => cents(work.setup, heading) + cents(work.run, heading))
+spec fn paid(purchase: Purchase?, work: [Work], heading: Heading) -> Int {
+  material = if heading is :material and purchase is some(bought) { bought.cost.units } else { 0 }
+  material + work.sum(done => cents(done.setup, heading) + cents(done.run, heading))
 }
 
 pub spec fn is_right_work(work: Work, step: Step, started: Int) -> Bool {
@@ -55,9 +54,69 @@ pub spec fn is_right_batch(batch: Batch, item: Item, job: Job) -> Bool {
   buys_right and works_right and adds_up
 }
 
+// What a step's setup and run come to, in cents, however much that is.
+spec fn step_outlay(step: Step, started: Int) -> Int {
+  claim if started >= 0 { result >= 0 }
+
+  cents_of_work(step.operation.setup_minutes.units, step.center)
+    + cents_of_work(step.operation.run_minutes.units * started, step.center)
+}
+
+// The same for a job's purchase and all of its steps.
+spec fn outlay(item: Item, job: Job) -> Int {
+  claim result >= 0
+
+  if job.flow.size != item.steps.size + 1 { return 0 }
+  purchase_outlay(item, job) + work_outlay(item, job, item.steps.size)
+}
+
+spec fn purchase_outlay(item: Item, job: Job) -> Int {
+  claim result >= 0
+
+  prices = item.prices else return 0
+  purchases.cents_to_buy(prices, job.flow[job.flow.size - 1])
+}
+
+// What the first `count` steps come to.
+spec fn work_outlay(item: Item, job: Job, count: Int) -> Int {
+  require 0 <= count <= item.steps.size < job.flow.size
+  claim result >= 0
+
+  range_list(0, count).sum(at => step_outlay(item.steps[at], job.flow[at]))
+}
+
+// What the jobs from position `from` on come to.
+pub spec fn total_outlay(catalog: Catalog, jobs: [Job], from: Int) -> Int {
+  require 0 <= from <= jobs.size == catalog.items.size
+
+  range_list(from, jobs.size).sum(at => outlay(catalog.items[at], jobs[at]))
+}
+
+spec fn has_too_long_a_run(item: Item, job: Job) -> Bool {
+  any at, step in item.steps {
+    at < job.flow.size and step.operation.run_minutes.units * job.flow[at] > Int.max_value()
+  }
+}
+
+// Whether the time of some run, or the cost of it all, is too large to hold.
+pub spec fn is_too_much_work(catalog: Catalog, jobs: [Job]) -> Bool {
+  jobs.size == catalog.items.size
+    and (total_outlay(catalog, jobs, 0) > most_cents
+      or any at, job in jobs { has_too_long_a_run(catalog.items[at], job) })
+}
+
 // Every unit that's started is paid for, which is how the good ones come to carry the scrap.
 fn cost_step(step: Step, started: Count) -> Work? {
   claim if result is some(work) { is_right_work(work, step, started) }
+  claim if result is some(work) {
+    all_cents(work.setup) + all_cents(work.run) == step_outlay(step, started)
+      and step.operation.run_minutes.units * started <= Int.max_value()
+  }
+
+  claim if result is none {
+    step.operation.run_minutes.units * started > Int.max_value()
+      or step_outlay(step, started) > most_cents
+  }
 
   run_minutes = Minutes.units(try step.operation.run_minutes.units.checked_mul(started))
   Work {
@@ -73,6 +132,12 @@ fn cost_job(item: Item, job: Job, take shares: List<Cost>) -> Batch? {
     is_right_batch(batch, item, job) and batch.shares == old shares
   }
 
+  claim if has_too_long_a_run(item, job) {
+    result is none
+  } else {
+    costs.is_exactly(result?.cost, outlay(item, job) + (old shares).sum(share => all_cents(share)))
+  }
+
   var purchase: Purchase? = none, work = List<Work>(), cost = Cost {}
   if item.prices is some(prices) {
     bought = try purchases.buy(prices, job.good())
@@ -80,13 +145,36 @@ fn cost_job(item: Item, job: Job, take shares: List<Cost>) -> Batch? {
     cost = Cost { material: bought.cost }
   }
 
+  prove shares.sum(share => all_cents(share)) >= 0
   for index, step in item.steps {
+    invariant work.size == index
+      and every at in 0..index { is_right_work(work[at], item.steps[at], job.flow[at]) }
+    invariant every heading: Heading { cents(cost, heading) == paid(purchase, work, heading) }
+    invariant all_cents(cost) == purchase_outlay(item, job) + work_outlay(item, job, index)
+    invariant every at in 0..index {
+      item.steps[at].operation.run_minutes.units * job.flow[at] <= Int.max_value()
+    }
+
+    prove work_outlay(item, job, index + 1)
+      == work_outlay(item, job, index) + step_outlay(step, job.flow[index])
+    prove work_outlay(item, job, index + 1) <= work_outlay(item, job, item.steps.size)
     done = try cost_step(step, job.flow[index])
     cost = try cost.plus(done.setup)?.plus(done.run)
     work.push(done)
   }
 
-  for share in shares { cost = try cost.plus(share) }
+  for at, share in shares {
+    invariant every heading: Heading {
+      cents(cost, heading)
+        == paid(purchase, work, heading) + shares[..at].sum(other => cents(other, heading))
+    }
+
+    invariant all_cents(cost) == outlay(item, job) + shares[..at].sum(other => all_cents(other))
+
+    prove shares[..at].sum(other => all_cents(other)) + all_cents(share)
+      <= shares.sum(other => all_cents(other))
+    cost = try cost.plus(share)
+  }
 
   Batch { purchase, work, shares, cost }
 }
@@ -125,6 +213,10 @@ spec fn in_stock(stocks: [Stock], heading: Heading) -> Int {
   stocks.sum(stock => cents(stock.worth, heading))
 }
 
+spec fn all_in_stock(stocks: [Stock]) -> Int {
+  in_stock(stocks, :material) + in_stock(stocks, :labor) + in_stock(stocks, :overhead)
+}
+
 // Whether each of the job's draws is charged its share, by quantity, of the batch that it comes
 // from.
 pub spec fn pays_fair_shares(batch: Batch, job: Job, batches: [Batch], jobs: [Job]) -> Bool {
@@ -161,6 +253,10 @@ pub fn roll_up(catalog: Catalog, jobs: [Job]) -> List<Batch> fails Problem {
     }
   }
 
+  claim fails == is_too_much_work(catalog, jobs)
+  claim if fails problem { problem is :too_large(_) }
+  claim if succeeds { all_cents(result[0].cost) == total_outlay(catalog, jobs, 0) }
+
   var batches = List.filled(jobs.size, Batch {})
   var stocks = jobs.map(job => Stock.new(Cost {}, job.demand))
 
@@ -186,8 +282,18 @@ pub fn roll_up(catalog: Catalog, jobs: [Job]) -> List<Batch> fails Problem {
       in_stock(stocks, heading) == batches.sum(batch => spent(batch, heading))
     }
 
+    invariant all_in_stock(stocks) == total_outlay(catalog, jobs, position)
+    invariant every at in position..jobs.size {
+      not has_too_long_a_run(catalog.items[at], jobs[at])
+    }
+
     item = catalog.items[position]
     shares = issue_all(edit stocks, job.draws)
+    proof sum_by_headings(shares)
+    proof outlay_adds_up(catalog, jobs, position)
+    prove all_in_stock(stocks) >= 0
+    prove shares.sum(share => all_cents(share)) + all_in_stock(stocks)
+      == total_outlay(catalog, jobs, position + 1)
     batch = cost_job(item, job, shares) else fail :too_large(item.name)
     stocks[position] = Stock.new(batch.cost, job.demand)
     batches[position] = batch
@@ -215,4 +321,18 @@ proof fn only_first_is_left(stocks: [Stock], heading: Heading) {
   require stocks.size > 0, stocks[0].left == stocks[0].quantity
   require every at in 1..stocks.size { stocks[at].left == 0 }
   claim in_stock(stocks, heading) == cents(stocks[0].cost, heading)
+}
+
+proof fn sum_by_headings(shares: [Cost]) {
+  claim shares.sum(share => all_cents(share))
+    == shares.sum(share => cents(share, :material))
+      + shares.sum(share => cents(share, :labor))
+      + shares.sum(share => cents(share, :overhead))
+}
+
+proof fn outlay_adds_up(catalog: Catalog, jobs: [Job], at: Int) {
+  require 0 <= at < jobs.size == catalog.items.size
+  claim total_outlay(catalog, jobs, at)
+    == outlay(catalog.items[at], jobs[at]) + total_outlay(catalog, jobs, at + 1)
+  claim total_outlay(catalog, jobs, at) <= total_outlay(catalog, jobs, 0)
 }

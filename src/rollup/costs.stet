@@ -46,10 +46,39 @@ pub spec fn cents(cost: Cost, heading: Heading) -> Int {
   }
 }
 
+pub spec fn all_cents(cost: Cost) -> Int {
+  cost.material.units + cost.labor.units + cost.overhead.units
+}
+
+// The most that a Cost can hold.
+pub const most_cents = 9_223_372_036_854_775_807
+
+// Whether `cost` comes to `total` cents, or is none because that's too much to hold.
+pub spec fn is_exactly(cost: Cost?, total: Int) -> Bool {
+  if cost is some(held) { all_cents(held) == total } else { total > most_cents }
+}
+
 // Whether `amount` is the fraction `numerator / denominator` of a whole unit of money, to the
 // nearest cent. Half a cent goes up.
 pub spec fn is_nearest_cent(amount: Money, numerator: Int, denominator: Int) -> Bool {
   -denominator < 2 * (amount.units * denominator - 100 * numerator) <= denominator
+}
+
+// That amount in cents, however large it is.
+pub spec fn nearest_cents(numerator: Int, denominator: Int) -> Int {
+  require denominator > 0
+  claim if numerator >= 0 { result >= 0 }
+
+  (200 * numerator + denominator).floor_div(2 * denominator)
+}
+
+// The labor and overhead together, in cents, for that many millionths of a minute.
+pub spec fn cents_of_work(time: Int, center: WorkCenter) -> Int {
+  claim if time >= 0 { result >= 0 }
+
+  hour = 60 * 1_000_000
+  nearest_cents(time * center.labor_rate.units, hour * 1_000_000)
+    + nearest_cents(time * center.overhead_rate.units, hour * 1_000_000)
 }
 
 // Whether `cost` is for that many millionths of a minute, at the center's hourly rates.
@@ -66,6 +95,7 @@ const minute_rate_units_per_cent = 60 * 10_000_000_000
 // Returns what `minutes` of work cost at a work center, or none if that's too large to hold.
 pub fn of_work(minutes: Minutes, center: WorkCenter) -> Cost? {
   claim if result is some(cost) { is_cost_of_work(cost, minutes.units, center) }
+  claim is_exactly(result, cents_of_work(minutes.units, center))
 
   labor = try minutes.units.mul_div(center.labor_rate.units, minute_rate_units_per_cent, :half_up)
   overhead =

@@ -21,12 +21,24 @@ pub spec fn is_right_purchase(purchase: Purchase, prices: [PriceBreak], needed: 
     and costs.is_nearest_cent(cost, quantity * price_break.price.units, 1_000_000)
 }
 
+// What it costs to get `needed` units, in cents, however much that is.
+pub spec fn cents_to_buy(prices: [PriceBreak], needed: Int) -> Int {
+  claim result >= 0
+
+  smallest = prices.min_by(offer => offer.from) else return 0
+  quantity = if needed < smallest.from { smallest.from } else { needed }
+  earned = prices.filter(offer => offer.from <= quantity).max_by(offer => offer.from) else return 0
+  costs.nearest_cents(quantity * earned.price.units, 1_000_000)
+}
+
 const rate_units_per_cent = 10_000
 
 // Buys `needed` units, or the supplier's minimum if that's more. Returns none if the cost is too
 // large to hold.
 pub fn buy(prices: PriceBreaks, needed: Count) -> Purchase? {
   claim if result is some(purchase) { is_right_purchase(purchase, prices, needed) }
+  claim if result is some(purchase) { purchase.cost.units == cents_to_buy(prices, needed) }
+  claim (result is none) == (cents_to_buy(prices, needed) > costs.most_cents)
 
   smallest = prices.min_by(offer => offer.from) else panic("a part has at least one price")
   quantity = max(needed, smallest.from)
