@@ -6,7 +6,7 @@
 // level.
 import ./batches { Batch }
 import ./bills { Count, Minutes, Quantity }
-import ./catalogs { Catalog }
+import ./costings { Costing }
 import ./costs { Cost }
 import ./items { Item }
 import ./plans { Job }
@@ -28,13 +28,13 @@ pub type Layout { items: [Item], jobs: [Job], batches: [Batch], use_counts: List
 // What's still to be written: a finished line, or a part along with all that's under it.
 type Pending = line(Line) | part(position: Size, depth: Size)
 
-pub fn Layout.new(catalog: Catalog, jobs: [Job], batches: [Batch]) -> Layout {
-  var use_counts = List.filled(jobs.size, 0)
-  for job in jobs {
+pub fn Layout.new(costing: Costing) -> Layout {
+  var use_counts = List.filled(costing.jobs.size, 0)
+  for job in costing.jobs {
     for draw in job.draws { use_counts[draw.item] += 1 }
   }
 
-  Layout { items: catalog.items, jobs, batches, use_counts }
+  Layout { items: costing.catalog.items, jobs: costing.jobs, batches: costing.batches, use_counts }
 }
 
 pub fn Layout.product(self) -> List<Line> { @breakdown(0) }

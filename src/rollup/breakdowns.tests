@@ -1,12 +1,12 @@
 import ./bills { Assembly, OrderQuantity }
+import ./catalogs { Catalog }
 import ./samples { assembly, bill, component, operation, part }
 
 // Returns the breakdown of "top", and then those of the shared assemblies. A rod costs 3.00.
 fn breakdowns(assemblies: List<Assembly>, quantity: OrderQuantity) -> List<List<Line>> {
   catalog = Catalog.of(bill([part("rod", 3)], assemblies), "top")
-  jobs = plans.plan(catalog, quantity)
-  costed = batches.roll_up(catalog, jobs)
-  layout = Layout.new(catalog, jobs, costed)
+  costing = Costing.of(catalog, quantity)
+  layout = Layout.new(costing)
   [layout.product()] + layout.shared_assemblies()
 }
 

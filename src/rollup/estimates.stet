@@ -1,10 +1,10 @@
-// Runs both passes for an order, and gathers the answer.
-import ./batches { Batch }
+// Costs an order, and gathers the answer.
 import ./bills { Bill, OrderQuantity, Quantity }
 import ./breakdowns { Layout, Line }
-import ./catalogs { Catalog }
-import ./costs { Cost }
-import ./plans { Job }
+import ./catalogs { Catalog, is_catalog_of }
+import ./costings { Costing }
+import ./costs { all_cents, Cost }
+import ./mistakes { has_mistake, is_fair_refusal }
 import ./problems { Problem }
 import ./purchases { Purchase }
 
@@ -23,35 +23,109 @@ pub data Estimate {
 // `needed` is the part's combined quantity.
 pub data PartToBuy { name: Text, needed: Quantity, purchase: Purchase }
 
+// Whether the estimate has the figures of a Costing of this very order.
+pub spec fn is_right_estimate(found: Estimate, bill: Bill, product: Str, quantity: Int) -> Bool {
+  any costing: Costing {
+    is_for_order(costing, bill, product, quantity) and shows(found, costing)
+  }
+}
+
+spec fn is_for_order(costing: Costing, bill: Bill, product: Str, quantity: Int) -> Bool {
+  opaque
+  is_catalog_of(costing.catalog, bill, product) and costing.quantity == quantity
+}
+
+spec fn shows(found: Estimate, costing: Costing) -> Bool {
+  opaque
+  found.product == costing.catalog.items[0].name
+    and found.quantity == costing.quantity
+    and found.cost == costing.batches[0].cost
+    and found.unit_cost.units == unit_cost_of(costing)
+    and is_shopping_list(found.purchased_parts, costing)
+}
+
+// In hundredths of a cent.
+spec fn unit_cost_of(costing: Costing) -> Int {
+  (all_cents(costing.batches[0].cost) * 100).ceil_div(costing.quantity)
+}
+
+// Whether `parts` has each purchase once, in order of name, and nothing else.
+spec fn is_shopping_list(parts: [PartToBuy], costing: Costing) -> Bool {
+  is_permutation(parts, range_list(0, costing.batches.size).flat_map(at => bought_at(costing, at)))
+    and every at in 1..parts.size { parts[at - 1].name <= parts[at].name }
+}
+
+spec fn bought_at(costing: Costing, at: Int) -> [PartToBuy] {
+  purchase = costing.batches.get(at)?.purchase else return []
+  [PartToBuy { name: costing.catalog.items[at].name, needed: costing.jobs[at].demand, purchase }]
+}
+
+// Whether the order has a quantity, a time or a cost that's too large to hold.
+pub spec fn is_too_large(bill: Bill, product: Str, quantity: Int) -> Bool {
+  (any catalog: Catalog {
+    is_catalog_of(catalog, bill, product) and costings.is_too_large(catalog, quantity)
+  })
+    or any costing: Costing {
+      is_for_order(costing, bill, product, quantity) and unit_cost_of(costing) > Int.max_value()
+    }
+}
+
 internal fn Estimate.of(bill: Bill, product: Str, quantity: OrderQuantity) -> Estimate
     fails Problem {
   claim if succeeds {
     result.unit_cost.units * quantity >= result.cost.total().units * 100
   }
 
-  catalog = Catalog.of(bill, product)
-  jobs = plans.plan(catalog, quantity)
-  costed = batches.roll_up(catalog, jobs)
-  cost = costed[0].cost
-  unit_cost = cost.total().units.mul_div(100, quantity, :ceiling) else fail :too_large(product)
-  layout = Layout.new(catalog, jobs, costed)
+  claim if succeeds { is_right_estimate(result, bill, product, quantity) }
+  claim if succeeds {
+    every problem: Problem { not has_mistake(bill, problem) }
+  }
+
+  claim if fails problem {
+    if problem is :too_large(_) {
+      is_too_large(bill, product, quantity)
+    } else {
+      is_fair_refusal(problem, bill, product)
+    }
+  }
+
+  costing = Costing.of(Catalog.of(bill, product), quantity)
+  prove is_for_order(costing, bill, product, quantity)
+  gather(costing) else fail :too_large(product)
+}
+
+// Returns none if the cost of each is too large to hold.
+fn gather(costing: Costing) -> Estimate? {
+  claim (result is none) == (unit_cost_of(costing) > Int.max_value())
+  claim if result is some(found) { shows(found, costing) }
+  claim if result is some(found) {
+    found.unit_cost.units * costing.quantity >= found.cost.total().units * 100
+  }
+
+  cost = costing.batches[0].cost
+  unit_cost = try cost.total().units.mul_div(100, costing.quantity, :ceiling)
+  layout = Layout.new(costing)
   Estimate {
-    product,
-    quantity,
+    product: costing.catalog.items[0].name,
+    quantity: costing.quantity,
     cost,
     unit_cost: UnitCost.units(unit_cost),
     breakdown: layout.product(),
     shared_assemblies: layout.shared_assemblies(),
-    purchased_parts: parts_to_buy(catalog, jobs, costed),
+    purchased_parts: parts_to_buy(costing),
   }
 }
 
-fn parts_to_buy(catalog: Catalog, jobs: [Job], costed: [Batch]) -> List<PartToBuy> {
+fn parts_to_buy(costing: Costing) -> List<PartToBuy> {
+  claim is_shopping_list(result, costing)
+
   var parts = List<PartToBuy>()
-  for position, batch in costed {
+  for position, batch in costing.batches {
+    invariant parts == range_list(0, position).flat_map(at => bought_at(costing, at))
+
     purchase = batch.purchase else continue
-    name = catalog.items[position].name
-    parts.push(PartToBuy { name, needed: jobs[position].demand, purchase })
+    name = costing.catalog.items[position].name
+    parts.push(PartToBuy { name, needed: costing.jobs[position].demand, purchase })
   }
 
   parts.sort_by(part => part.name[..])

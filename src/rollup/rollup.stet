@@ -10,6 +10,7 @@ import ./bills
 import ./breakdowns
 import ./costs
 import ./estimates
+import ./mistakes
 import ./problems
 import ./purchases
 import ./reports
@@ -17,6 +18,23 @@ import ./reports
 // Returns what it costs to deliver `quantity` good units of `product`, which can be any part in the
 // bill. It's all made in one batch, from nothing in stock.
 pub fn estimate(bill: Bill, product: Str, quantity: OrderQuantity) -> Estimate fails Problem {
+  // The answer has the proved figures for this bill and this order.
+  claim if succeeds { estimates.is_right_estimate(result, bill, product, quantity) }
+
+  // A bill with a loop or any other mistake is never costed.
+  claim if succeeds {
+    every problem: Problem { not mistakes.has_mistake(bill, problem) }
+  }
+
+  // The reason for a refusal is true, so a sound order that fits is never refused.
+  claim if fails problem {
+    if problem is :too_large(_) {
+      estimates.is_too_large(bill, product, quantity)
+    } else {
+      mistakes.is_fair_refusal(problem, bill, product)
+    }
+  }
+
   Estimate.of(bill, product, quantity)
 }
 

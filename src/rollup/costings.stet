@@ -1,0 +1,48 @@
+// Runs both passes for an order, and keeps their figures together.
+import ./batches { Batch, is_right_batch, is_too_much_work, pays_fair_shares, roll_up, spent }
+import ./bills { OrderQuantity }
+import ./catalogs { Catalog }
+import ./costs { cents, Heading }
+import ./plans { Job, can_be_planned, is_right_plan }
+import ./problems { Problem }
+
+// A job and a batch for each of the catalog's items, in the same order. Every Costing keeps rules 1
+// to 4 of NOTES.md, so whatever is read from one is a proved figure.
+pub type Costing {
+  pub readonly catalog: Catalog,
+  pub readonly quantity: OrderQuantity,
+  pub readonly jobs: List<Job>,
+  pub readonly batches: List<Batch>,
+} where jobs.size == catalog.items.size, batches.size == jobs.size
+  // Just enough of each part is started or bought, for all of its uses together.
+  claim is_right_plan(@jobs, @catalog, @quantity)
+  // Each job is charged for what it buys and does, and for its share of each component.
+  claim every at, batch in @batches {
+    is_right_batch(batch, @catalog.items[at], @jobs[at])
+      and pays_fair_shares(batch, @jobs[at], @batches, @jobs)
+  }
+  // Every cent reaches the product once, under its own heading.
+  claim every heading: Heading {
+    cents(@batches[0].cost, heading) == @batches.sum(batch => spent(batch, heading))
+  }
+
+// Whether the right quantities, or the right times and costs, are too large to hold.
+pub spec fn is_too_large(catalog: Catalog, quantity: Int) -> Bool {
+  not can_be_planned(catalog, quantity) or any jobs: List<Job> {
+    is_right_plan(jobs, catalog, quantity) and is_too_much_work(catalog, jobs)
+  }
+}
+
+pub fn Costing.of(take catalog: Catalog, quantity: OrderQuantity) -> Costing fails Problem {
+  claim if succeeds {
+    result.catalog == old catalog and result.quantity == quantity
+  }
+
+  claim if fails problem {
+    problem is :too_large(_) and is_too_large(old catalog, quantity)
+  }
+
+  jobs = plans.plan(catalog, quantity)
+  costed = roll_up(catalog, jobs)
+  Costing { catalog, quantity, jobs, batches: costed }
+}
