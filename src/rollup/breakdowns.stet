@@ -4,45 +4,79 @@
 // Each use gets one line for its share, and the batch has a breakdown of its own. That also keeps
 // the output in proportion to the bill, where spelling it out at each use could double it at every
 // level.
-import ./batches { Batch }
-import ./bills { Count, Minutes, Quantity }
 import ./costings { Costing }
-import ./costs { Cost }
-import ./items { Item }
-import ./plans { Job }
+import ./outlines {
+  Line, LineKind, component_lines, lines_for, operation_lines, own_line, shared_lines, use_count,
+  uses_in,
+}
+import ./plans { Draw }
 
-// `name` is a part's or an operation's. An assembly's `cost` is the sum of the lines that follow it
-// at the next `depth`.
-pub data Line { depth: Size, name: Text, kind: LineKind, cost: Cost }
-
-pub type LineKind =
-  | assembly(needed: Quantity, started: Count)
-  | shared_assembly(needed: Quantity)
-  | purchased(needed: Quantity)
-  | setup(minutes: Minutes)
-  | run(minutes_each: Minutes, started: Count, good: Count)
-
-// The three lists have an entry for each of the product's parts, in the same order.
-pub type Layout { items: [Item], jobs: [Job], batches: [Batch], use_counts: List<Int> }
+pub type Layout { pub readonly costing: read Costing, use_counts: List<Int> }
+  claim @use_counts.size == @costing.jobs.size
+  claim every item, count in @use_counts { count == use_count(@costing.jobs, item) }
 
 // What's still to be written: a finished line, or a part along with all that's under it.
 type Pending = line(Line) | part(position: Size, depth: Size)
 
-pub fn Layout.new(costing: Costing) -> Layout {
-  var use_counts = List.filled(costing.jobs.size, 0)
-  for job in costing.jobs {
-    for draw in job.draws { use_counts[draw.item] += 1 }
-  }
-
-  Layout { items: costing.catalog.items, jobs: costing.jobs, batches: costing.batches, use_counts }
+spec fn is_in(next: Pending, costing: Costing) -> Bool {
+  if next is :part(position, depth) { depth <= position < costing.jobs.size } else { true }
 }
 
-pub fn Layout.product(self) -> List<Line> { @breakdown(0) }
+spec fn lines_of(next: Pending, costing: Costing) -> [Line] {
+  match next {
+    :line(line) => [line]
+    :part(position, depth) => if is_in(next, costing) {
+      lines_for(costing, position, depth)
+    } else {
+      []
+    }
+  }
+}
+
+spec fn all_lines_of(pending: [Pending], costing: Costing) -> [Line] {
+  pending.flat_map(next => lines_of(next, costing))
+}
+
+// The lines that a stack stands for, from its top down.
+spec fn still_to_write(stack: [Pending], costing: Costing) -> [Line] {
+  next = stack.last() else return []
+  lines_of(next, costing) + still_to_write(stack[..stack.size - 1], costing)
+}
+
+pub fn Layout.new(costing: Costing) -> Layout {
+  claim result.costing == costing
+
+  var use_counts = List.filled(costing.jobs.size, 0)
+  for position, job in costing.jobs {
+    invariant use_counts.size == costing.jobs.size
+    invariant every item, count in use_counts { count == use_count(costing.jobs[..position], item) }
+
+    count_uses(edit use_counts, job.draws)
+  }
+
+  Layout { costing, use_counts }
+}
+
+fn count_uses(edit use_counts: [Int], draws: [Draw]) {
+  claim every item, count in use_counts { count == (old use_counts)[item] + uses_in(draws, item) }
+
+  for draw in draws { use_counts[draw.item] += 1 }
+}
+
+pub fn Layout.product(self) -> List<Line> {
+  claim result == lines_for(@costing, 0, 0)
+
+  @breakdown(0)
+}
 
 // Returns a breakdown for each assembly that has several uses.
 pub fn Layout.shared_assemblies(self) -> List<List<Line>> {
+  claim result == shared_lines(@costing, @costing.jobs.size)
+
   var found = List<List<Line>>()
-  for position, item in @items {
+  for position, item in @costing.catalog.items {
+    invariant found == shared_lines(@costing, position)
+
     if item.prices is none and @use_counts[position] > 1 { found.push(@breakdown(position)) }
   }
 
@@ -51,13 +85,23 @@ pub fn Layout.shared_assemblies(self) -> List<List<Line>> {
 
 // This keeps its own stack, so that a bill can nest to any depth.
 fn Layout.breakdown(self, top: Size) -> List<Line> {
+  require top < @costing.jobs.size
+  claim result == lines_for(@costing, top, 0)
+
   var lines = List<Line>(), stack: List<Pending> = [:part(top, 0)]
   while stack.pop() is some(next) {
+    invariant every waiting in stack { is_in(waiting, @costing) }
+    invariant lines + still_to_write(stack, @costing) == lines_for(@costing, top, 0)
+
     match next {
       :line(line) => lines.push(line)
       :part(position, depth) => {
         lines.push(@part_line(position, depth))
-        stack.append(@contents(position, depth + 1).reversed())
+        contents = @components(position, depth) + @operations(position, depth)
+        prove [own_line(@costing, position, depth)] + all_lines_of(contents, @costing)
+          == lines_for(@costing, position, depth)
+        proof stacking_keeps_order(stack, contents, @costing)
+        stack.append(contents.reversed())
       }
     }
   }
@@ -66,48 +110,87 @@ fn Layout.breakdown(self, top: Size) -> List<Line> {
 }
 
 fn Layout.part_line(self, position: Size, depth: Size) -> Line {
-  item = @items[position]
-  job = @jobs[position]
+  require depth <= position < @costing.jobs.size
+  claim result == own_line(@costing, position, depth)
+
+  item = @costing.catalog.items[position]
+  job = @costing.jobs[position]
   kind: LineKind = if item.prices is none {
     :assembly(job.demand, job.started())
   } else {
     :purchased(job.demand)
   }
 
-  Line { depth, name: item.name, kind, cost: @batches[position].cost }
+  Line { depth, name: item.name, kind, cost: @costing.batches[position].cost }
 }
 
-// Returns an assembly's components, and then its operations.
-fn Layout.contents(self, position: Size, depth: Size) -> List<Pending> {
-  job = @jobs[position]
-  batch = @batches[position]
-  var contents = List<Pending>()
-  for index, draw in job.draws {
-    part = @items[draw.item]
+// Returns the components of an assembly whose own line is at `depth`.
+fn Layout.components(self, position: Size, depth: Size) -> List<Pending> {
+  require depth <= position < @costing.jobs.size
+  claim every next in result { is_in(next, @costing) }
+  claim all_lines_of(result, @costing)
+    == component_lines(@costing, position, depth, @costing.jobs[position].draws.size)
+
+  var components = List<Pending>()
+  for index, draw in @costing.jobs[position].draws {
+    invariant every next in components { is_in(next, @costing) }
+    invariant all_lines_of(components, @costing)
+      == component_lines(@costing, position, depth, index)
+
+    used = @costing.catalog.items[draw.item]
     if @use_counts[draw.item] == 1 {
-      contents.push(:part(draw.item, depth))
+      components.push(:part(draw.item, depth + 1))
     } else {
-      kind: LineKind = if part.prices is none {
+      kind: LineKind = if used.prices is none {
         :shared_assembly(draw.quantity)
       } else {
         :purchased(draw.quantity)
       }
 
-      contents.push(:line(Line { depth, name: part.name, kind, cost: batch.shares[index] }))
+      cost = @costing.batches[position].shares[index]
+      components.push(:line(Line { depth: depth + 1, name: used.name, kind, cost }))
     }
   }
 
-  for index, step in @items[position].steps {
+  components
+}
+
+// Returns the operations of an assembly whose own line is at `depth`.
+fn Layout.operations(self, position: Size, depth: Size) -> List<Pending> {
+  require depth <= position < @costing.jobs.size
+  claim every next in result { is_in(next, @costing) }
+  claim all_lines_of(result, @costing)
+    == operation_lines(@costing, position, depth, @costing.catalog.items[position].steps.size)
+
+  flow = @costing.jobs[position].flow
+  var operations = List<Pending>()
+  for index, step in @costing.catalog.items[position].steps {
+    invariant every next in operations { is_in(next, @costing) }
+    invariant all_lines_of(operations, @costing)
+      == operation_lines(@costing, position, depth, index)
+
     name = step.operation.name
-    work = batch.work[index]
+    work = @costing.batches[position].work[index]
     if step.operation.setup_minutes > 0 {
       setup = LineKind.setup(step.operation.setup_minutes)
-      contents.push(:line(Line { depth, name, kind: setup, cost: work.setup }))
+      operations.push(:line(Line { depth: depth + 1, name, kind: setup, cost: work.setup }))
     }
 
-    run = LineKind.run(step.operation.run_minutes, job.flow[index], job.flow[index + 1])
-    contents.push(:line(Line { depth, name, kind: run, cost: work.run }))
+    run = LineKind.run(step.operation.run_minutes, flow[index], flow[index + 1])
+    operations.push(:line(Line { depth: depth + 1, name, kind: run, cost: work.run }))
   }
 
-  contents
+  operations
+}
+
+proof fn stacking_keeps_order(stack: [Pending], added: [Pending], costing: Costing) {
+  decreases added.size
+  claim still_to_write(stack + added.reversed(), costing)
+    == all_lines_of(added, costing) + still_to_write(stack, costing)
+
+  if added.size > 0 {
+    stacking_keeps_order(stack, added[1..], costing)
+    prove stack + added.reversed() == stack + added[1..].reversed() + [added[0]]
+    prove added == [added[0]] + added[1..]
+  }
 }

@@ -1,5 +1,6 @@
 import ./bills { Assembly, OrderQuantity }
 import ./catalogs { Catalog }
+import ./costs { Cost }
 import ./samples { assembly, bill, component, operation, part }
 
 // Returns the breakdown of "top", and then those of the shared assemblies. A rod costs 3.00.

@@ -1,10 +1,11 @@
 // Costs an order, and gathers the answer.
 import ./bills { Bill, OrderQuantity, Quantity }
-import ./breakdowns { Layout, Line }
+import ./breakdowns { Layout }
 import ./catalogs { Catalog, is_catalog_of }
 import ./costings { Costing }
 import ./costs { all_cents, Cost }
 import ./mistakes { has_mistake, is_fair_refusal }
+import ./outlines { Line, lines_for, shared_lines }
 import ./problems { Problem }
 import ./purchases { Purchase }
 
@@ -41,6 +42,8 @@ spec fn shows(found: Estimate, costing: Costing) -> Bool {
     and found.quantity == costing.quantity
     and found.cost == costing.batches[0].cost
     and found.unit_cost.units == unit_cost_of(costing)
+    and found.breakdown == lines_for(costing, 0, 0)
+    and found.shared_assemblies == shared_lines(costing, costing.jobs.size)
     and is_shopping_list(found.purchased_parts, costing)
 }
 

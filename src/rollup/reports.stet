@@ -1,8 +1,8 @@
 // Writes an estimate as plain-text tables.
 import unicode { Align }
 import ./bills { Rate }
-import ./breakdowns { Line }
 import ./estimates { Estimate, PartToBuy }
+import ./outlines { Line }
 
 pub fn report(estimate: Estimate) -> Text {
   sections = [

@@ -7,10 +7,10 @@
 pub module
 
 import ./bills
-import ./breakdowns
 import ./costs
 import ./estimates
 import ./mistakes
+import ./outlines
 import ./problems
 import ./purchases
 import ./reports
@@ -62,8 +62,8 @@ pub type Yield = bills.Yield
 pub type Estimate = estimates.Estimate
 pub type PartToBuy = estimates.PartToBuy
 pub type Purchase = purchases.Purchase
-pub type Line = breakdowns.Line
-pub type LineKind = breakdowns.LineKind
+pub type Line = outlines.Line
+pub type LineKind = outlines.LineKind
 pub type Cost = costs.Cost
 pub type Money = costs.Money
 pub type UnitCost = estimates.UnitCost
