@@ -8,6 +8,7 @@ import ./mistakes { has_mistake, is_fair_refusal }
 import ./outlines { Line, lines_for, shared_lines }
 import ./problems { Problem }
 import ./purchases { Purchase }
+import ./totals
 
 pub type UnitCost = Decimal(4)
 
@@ -63,6 +64,14 @@ spec fn bought_at(costing: Costing, at: Int) -> [PartToBuy] {
   [PartToBuy { name: costing.catalog.items[at].name, needed: costing.jobs[at].demand, purchase }]
 }
 
+// Whether the breakdown begins with the product's whole cost, and it and each shared one add up.
+pub spec fn adds_up(found: Estimate) -> Bool {
+  found.breakdown.size > 0
+    and found.breakdown[0].cost == found.cost
+    and totals.adds_up(found.breakdown)
+    and every lines in found.shared_assemblies { totals.adds_up(lines) }
+}
+
 // Whether the order has a quantity, a time or a cost that's too large to hold.
 pub spec fn is_too_large(bill: Bill, product: Str, quantity: Int) -> Bool {
   (any catalog: Catalog {
@@ -79,7 +88,10 @@ internal fn Estimate.of(bill: Bill, product: Str, quantity: OrderQuantity) -> Es
     result.unit_cost.units * quantity >= result.cost.total().units * 100
   }
 
-  claim if succeeds { is_right_estimate(result, bill, product, quantity) }
+  claim if succeeds {
+    is_right_estimate(result, bill, product, quantity) and adds_up(result)
+  }
+
   claim if succeeds {
     every problem: Problem { not has_mistake(bill, problem) }
   }
@@ -100,13 +112,14 @@ internal fn Estimate.of(bill: Bill, product: Str, quantity: OrderQuantity) -> Es
 // Returns none if the cost of each is too large to hold.
 fn gather(costing: Costing) -> Estimate? {
   claim (result is none) == (unit_cost_of(costing) > Int.max_value())
-  claim if result is some(found) { shows(found, costing) }
+  claim if result is some(found) { shows(found, costing) and adds_up(found) }
   claim if result is some(found) {
     found.unit_cost.units * costing.quantity >= found.cost.total().units * 100
   }
 
   cost = costing.batches[0].cost
   unit_cost = try cost.total().units.mul_div(100, costing.quantity, :ceiling)
+  proof totals.every_breakdown_adds_up(costing)
   layout = Layout.new(costing)
   Estimate {
     product: costing.catalog.items[0].name,

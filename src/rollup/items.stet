@@ -10,7 +10,8 @@ import ./problems { Problem }
 
 // A part of either kind. A purchased part has prices, and an assembly has steps and inputs.
 pub data Item { name: Name, prices: PriceBreaks?, steps: List<Step>, inputs: List<Input> }
-  where every input in inputs { input.step <= steps.size }
+  where prices is none or (steps.is_empty() and inputs.is_empty()),
+    every input in inputs { input.step <= steps.size }
 
 pub data Step { operation: Operation, center: WorkCenter }
 

@@ -21,6 +21,9 @@ pub fn estimate(bill: Bill, product: Str, quantity: OrderQuantity) -> Estimate f
   // The answer has the proved figures for this bill and this order.
   claim if succeeds { estimates.is_right_estimate(result, bill, product, quantity) }
 
+  // In each column, an assembly's line is the sum of the lines under it.
+  claim if succeeds { estimates.adds_up(result) }
+
   // A bill with a loop or any other mistake is never costed.
   claim if succeeds {
     every problem: Problem { not mistakes.has_mistake(bill, problem) }
