@@ -7,6 +7,10 @@ import json
 import system
 import ./rollup/rollup
 
+// No bill can make an index or a sum fail, here or in the library. This line isn't in rollup.stet,
+// where it would make every project that adds the library repeat its proofs.
+must only panic explicitly
+
 // Prints what it costs to make QUANTITY good units of PRODUCT. BILL is a JSON file, or - for
 // standard input.
 data Options { bill: cli.FileOrDash, product: Text, quantity: rollup.OrderQuantity }
@@ -25,7 +29,8 @@ fn give_up(failure: Failure, message: Str) -> u8 {
 
 fn describe(problem: json.Error, source: [u8]) -> Text {
   offset = problem.offset else return "{problem}"
-  "line {source[..offset].count(byte => byte == '\n') + 1}: {problem}"
+  before = source.slice(0, offset) else panic("a JSON error is inside its source")
+  "line {before.count(byte => byte == '\n') + 1}: {problem}"
 }
 
 fn main() -> u8 {

@@ -181,6 +181,8 @@ fn cost_job(item: Item, job: Job, take shares: List<Cost>) -> Batch? {
 
 // Takes each draw out of its part's stock, and returns what each one costs.
 fn issue_all(edit stocks: [Stock], draws: [Draw]) -> List<Cost> {
+  proved require every draw in draws { draw.item < stocks.size }
+  proved require every at, stock in stocks { plans.drawn(draws, at) <= stock.left.units }
   claim result.size == draws.size
   claim every at, stock in stocks {
     before = (old stocks)[at]
@@ -205,7 +207,16 @@ fn issue_all(edit stocks: [Stock], draws: [Draw]) -> List<Cost> {
   }
 
   var shares = List<Cost>()
-  for draw in draws { shares.push(stocks[draw.item].issue(draw.quantity)) }
+  for done, draw in draws {
+    invariant stocks.size == (old stocks).size and every at, stock in stocks {
+      stock.left.units == (old stocks)[at].left.units - plans.drawn(draws[..done], at)
+    }
+
+    prove plans.drawn(draws[..done], draw.item) + draw.quantity.units
+      <= plans.drawn(draws, draw.item)
+    shares.push(stocks[draw.item].issue(draw.quantity))
+  }
+
   shares
 }
 
@@ -237,6 +248,7 @@ pub spec fn pays_fair_shares(batch: Batch, job: Job, batches: [Batch], jobs: [Jo
 pub fn roll_up(catalog: Catalog, jobs: [Job]) -> List<Batch> fails Problem {
   require jobs.size == catalog.items.size
   proved require plans.is_balanced(jobs)
+  proved require every at, job in jobs { job.flow.size == catalog.items[at].steps.size + 1 }
   claim if succeeds {
     result.size == jobs.size
       and every at, batch in result { is_right_batch(batch, catalog.items[at], jobs[at]) }
@@ -288,6 +300,10 @@ pub fn roll_up(catalog: Catalog, jobs: [Job]) -> List<Batch> fails Problem {
     }
 
     item = catalog.items[position]
+    prove every at, stock in stocks { plans.drawn(job.draws, at) <= stock.left.units } by {
+      later_draws_are_covered(jobs, position, at)
+    }
+
     shares = issue_all(edit stocks, job.draws)
     proof sum_by_headings(shares)
     proof outlay_adds_up(catalog, jobs, position)
@@ -315,6 +331,16 @@ proof fn nothing_draws_on_product(jobs: [Job]) {
   }
 
   claim plans.drawn_by(jobs, 0) == 0
+}
+
+proof fn later_draws_are_covered(jobs: [Job], position: Int, item: Int) {
+  require plans.is_balanced(jobs), 0 <= position < jobs.size, 0 <= item < jobs.size
+  claim plans.drawn(jobs[position].draws, item) + plans.drawn_by(jobs[position + 1..], item)
+    <= jobs[item].demand.units
+
+  nothing_draws_on_product(jobs)
+  prove jobs == jobs[..position] + [jobs[position]] + jobs[position + 1..]
+  prove plans.drawn_by(jobs[..position], item) >= 0
 }
 
 proof fn only_first_is_left(stocks: [Stock], heading: Heading) {

@@ -58,6 +58,7 @@ pub fn Layout.new(costing: Costing) -> Layout {
 }
 
 fn count_uses(edit use_counts: [Int], draws: [Draw]) {
+  proved require every draw in draws { draw.item < use_counts.size }
   claim every item, count in use_counts { count == (old use_counts)[item] + uses_in(draws, item) }
 
   for draw in draws { use_counts[draw.item] += 1 }

@@ -87,6 +87,7 @@ fn renumbered(unordered: [Item], order: [u32]) -> List<Item> {
 }
 
 fn with_positions(original: Item, positions: [Size]) -> Item {
+  proved require every input in original.inputs { input.item < positions.size }
   claim result.name == original.name
     and result.prices == original.prices
     and result.steps == original.steps

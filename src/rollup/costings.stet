@@ -1,7 +1,7 @@
 // Runs both passes for an order, and keeps their figures together.
 import ./batches { Batch, is_right_batch, is_too_much_work, pays_fair_shares, roll_up, spent }
 import ./bills { OrderQuantity }
-import ./catalogs { Catalog }
+import ./catalogs { Catalog, is_all_needed }
 import ./costs { cents, Heading }
 import ./plans { Job, can_be_planned, is_right_plan }
 import ./problems { Problem }
@@ -34,6 +34,7 @@ pub spec fn is_too_large(catalog: Catalog, quantity: Int) -> Bool {
 }
 
 pub fn Costing.of(take catalog: Catalog, quantity: OrderQuantity) -> Costing fails Problem {
+  proved require is_all_needed(catalog.items)
   claim if succeeds {
     result.catalog == old catalog and result.quantity == quantity
   }

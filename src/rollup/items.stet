@@ -17,7 +17,7 @@ pub data Step { operation: Operation, center: WorkCenter }
 
 // `quantity` of the item at position `item` goes into each unit that reaches `step`. In an assembly
 // with no operations, step 0 stands for the finished units.
-pub data Input { item: Size, quantity: Quantity, step: Size }
+pub data Input { item: Size, quantity: Quantity, step: Size } where quantity > 0
 
 pub fn Item.yields(self) -> List<Yield> { @steps.map(step => step.operation.yield) }
 

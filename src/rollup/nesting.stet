@@ -103,7 +103,8 @@ fn loop_names(cycle: [u32], items: [Item]) -> List<Text> {
   first = cycle.first() else panic("a cycle has a part")
   path = cycle + [first]
   for at in 1..path.size {
-    is_real = items[path[at - 1]].inputs.any(input => input.item == path[at])
+    is_real =
+      items.get(path[at - 1]) is some(outer) and outer.inputs.any(input => input.item == path[at])
     if not is_real { panic("each part in a cycle takes the next") }
   }
 
@@ -172,6 +173,7 @@ pub fn needed_for(top: Size, order: [u32], items: [Item]) -> List<u32> {
 }
 
 fn mark_inputs(edit is_needed: [Bool], item: Item) {
+  proved require every input in item.inputs { input.item < is_needed.size }
   claim every part, now in is_needed { now == ((old is_needed)[part] or takes(item, part)) }
 
   for input in item.inputs { is_needed[input.item] = true }

@@ -1,7 +1,7 @@
 // The backward pass: from the order, down through the assemblies, to how many of each part to start
 // or buy. A part gets one job for all of its uses.
 import ./bills { Count, OrderQuantity, Quantity, Yield }
-import ./catalogs { Catalog }
+import ./catalogs { Catalog, is_all_needed }
 import ./items { Item }
 import ./problems { Problem }
 import ./yields
@@ -12,7 +12,7 @@ pub data Job { demand: Quantity, flow: List<Count>, draws: List<Draw> }
   where demand > 0 and flow.size > 0
 
 // What a job takes of the item at position `item`.
-pub data Draw { item: Size, quantity: Quantity }
+pub data Draw { item: Size, quantity: Quantity } where quantity > 0
 
 pub fn Job.started(self) -> Count { @flow[0] }
 pub fn Job.good(self) -> Count { @flow[@flow.size - 1] }
@@ -74,6 +74,7 @@ pub fn times(each_unit: Quantity, count: Count) -> Quantity? {
 }
 
 fn plan_job(item: Item, demand: Quantity) -> Job? {
+  require demand > 0
   claim if result is some(job) { job.demand == demand and is_right_job(job, item) }
   claim if result is none {
     every job: Job { job.demand != demand or not is_right_job(job, item) }
@@ -95,6 +96,8 @@ fn plan_job(item: Item, demand: Quantity) -> Job? {
 }
 
 fn add_draws(edit demands: [Quantity], draws: [Draw], catalog: Catalog) fails Problem {
+  proved require demands.size == catalog.items.size,
+    every draw in draws { draw.item < demands.size }
   claim if succeeds {
     every at, demand in demands { demand.units == (old demands)[at].units + drawn(draws, at) }
   }
@@ -117,6 +120,7 @@ fn add_draws(edit demands: [Quantity], draws: [Draw], catalog: Catalog) fails Pr
 
 // Returns a job for each of the catalog's items, in the same order.
 pub fn plan(catalog: Catalog, quantity: OrderQuantity) -> List<Job> fails Problem {
+  proved require is_all_needed(catalog.items)
   claim if succeeds {
     is_right_plan(result, catalog, quantity) and is_balanced(result)
   }
@@ -147,6 +151,10 @@ pub fn plan(catalog: Catalog, quantity: OrderQuantity) -> List<Job> fails Proble
       }
     } by {
       next_demand_is_forced(jobs, right, catalog, quantity)
+    }
+
+    prove demands[position] > 0 by {
+      if position > 0 { needed_item_is_drawn(jobs, catalog, quantity) }
     }
 
     job = plan_job(item, demands[position]) else fail :too_large(item.name)
@@ -242,6 +250,21 @@ proof fn next_demand_is_forced(jobs: [Job], right: [Job], catalog: Catalog, quan
 
   one_right_plan(jobs, right, catalog, quantity, jobs.size)
   only_earlier_jobs_draw(right, catalog, quantity, jobs.size)
+}
+
+proof fn needed_item_is_drawn(jobs: [Job], catalog: Catalog, quantity: Int) {
+  require is_right_start(jobs, catalog, quantity),
+    is_all_needed(catalog.items),
+    0 < jobs.size < catalog.items.size
+  claim drawn_by(jobs, jobs.size) > 0
+
+  prove any job in jobs {
+    any draw in job.draws { draw.item == jobs.size }
+  }
+
+  prove every job in jobs {
+    if any draw in job.draws { draw.item == jobs.size } { drawn(job.draws, jobs.size) > 0 }
+  }
 }
 
 proof fn demands_only_grow(jobs: [Job], job: Job, right: [Job], catalog: Catalog, quantity: Int) {

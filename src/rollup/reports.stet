@@ -72,6 +72,8 @@ fn summary(estimate: Estimate) -> Text {
 
 // The first column has names, and the rest have numbers.
 fn aligned(rows: [List<Text>]) -> Text {
+  require rows.size > 0
+
   unicode.format_table(rows, List.filled_by(rows[0].size, column => alignment(column)))
 }
 

@@ -9,7 +9,7 @@ pub type Stock {
   pub readonly quantity: Quantity,
   pub readonly left: Quantity,
   pub readonly worth: Cost,
-} where quantity > 0
+} where quantity > 0, left <= quantity
   claim every heading: Heading {
     cents(@worth, heading) == cents(@cost, heading) * @left.units / @quantity.units
   }
@@ -53,5 +53,8 @@ pub fn Stock.issue(edit self, wanted: Quantity) -> Cost {
 }
 
 fn portion(amount: Money, part: Quantity, whole: Quantity) -> Money {
+  proved require part <= whole, whole > 0
+  claim result <= amount and result.units == amount.units * part.units / whole.units
+
   Money.units(Int(i128(amount.units) * part.units / whole.units))
 }
