@@ -21,6 +21,9 @@ test "an operation takes no time and loses nothing unless the bill says so" {
   bill = Bill.from_json(with_operation(`"run_minutes": 1.5`))
   expect bill.assemblies[0].operations
     == [Operation { name: "cut", work_center: "saw", setup_minutes: 0, run_minutes: 1.5, yield: 1 }]
+  expect Bill.from_json(
+    with_operation(`"setup_minutes": 5`)
+  ).assemblies[0].operations[0].run_minutes == 0
 }
 
 test "a price keeps its fractions of a cent" {
@@ -72,7 +75,14 @@ test "a field that's given twice, or as null, isn't guessed at" {
   expect verdict(with_operation(`"yield": null`)) == `"assemblies[0].operations[0].yield": is null`
 }
 
-test "a rate that's left out isn't taken as free" {
-  expect verdict(`{"work_centers": [{"name": "saw", "labor_rate": 30}]}`)
-    == `"work_centers[0].overhead_rate": is needed`
+test "a rate, a price or a quantity that's left out isn't guessed at" {
+  (source, path) = each(
+    (`{"work_centers": [{"name": "saw", "labor_rate": 30}]}`, "work_centers[0].overhead_rate"),
+    (`{"work_centers": [{"name": "saw", "overhead_rate": 30}]}`, "work_centers[0].labor_rate"),
+    (with_prices(`[{"from": 1}]`), "purchased[0].prices[0].price"),
+    (with_prices(`[{"price": 1}]`), "purchased[0].prices[0].from"),
+    (with_component(`"part": "bolt"`), "assemblies[0].components[0].quantity"),
+  )
+
+  expect verdict(source) == "\"{path}\": is needed"
 }

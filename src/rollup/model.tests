@@ -2,7 +2,7 @@
 // name, and calls none of the library's code.
 import random
 import ./rollup {
-  Assembly, Bill, Component, Cost, Estimate, Line, Minutes, Money, Operation, PriceBreak,
+  Assembly, Bill, Component, Cost, Estimate, Line, Minutes, Money, Operation, PriceBreak, Purchase,
   PurchasedPart, Quantity, Rate, WorkCenter, Yield,
 }
 
@@ -181,4 +181,79 @@ test "a part's uses add up to its batch or its purchase" (seed: u64, quantity: O
   for part in estimate.purchased_parts {
     expect sum(uses.filter(line => line.name == part.name)) == Cost { material: part.purchase.cost }
   }
+}
+
+// A printed row's indent, its first cell with each number as #, and all its numbers in millionths.
+data Row { indent: Int, label: Text, numbers: List<Int> }
+
+fn millionths(word: Str) -> Int? {
+  digits = word.trim_suffix("+").replace(",", "")
+  (whole, fraction) = digits.cut('.')
+  "{whole}{(fraction else "").pad_end(6, '0')}".to_int()
+}
+
+// A name in a random bill has two words, and its number is left in the label.
+fn read_row(row: Str) -> Row {
+  cells = row.split_text("  ").map(cell => cell.trim()).filter(cell => not cell.is_empty())
+  var label = List<Text>(), numbers = List<Int>()
+  for at, word in cells[0].words().list() {
+    if at > 1 and millionths(word) is some(number) {
+      label.push("#")
+      numbers.push(number)
+    } else {
+      label.push(word)
+    }
+  }
+
+  numbers.append(cells[1..].filter_map(cell => millionths(cell)))
+  Row { indent: row.size - row.trim_start().size, label: label.join(" "), numbers }
+}
+
+fn row_for(line: Line) -> Row {
+  (note, counts): (Text, List<Int>) = match line.kind {
+    :assembly(needed, started) => ("", [needed.units, started * million])
+    :shared_assembly(needed) => (" (shared)", [needed.units])
+    :purchased(needed) => ("", [needed.units])
+    :setup(minutes) => (": setup, # min", [minutes.units])
+    :run(each_unit, started, good) =>
+      (": # min each", [each_unit.units, good * million, started * million])
+  }
+
+  Cost { material, labor, overhead } = line.cost
+  amounts =
+    [material, labor, overhead, material + labor + overhead].map(amount => amount.units * 10_000)
+  Row { indent: 2 * line.depth, label: line.name + note, numbers: counts + amounts }
+}
+
+test "the report prints every line and purchase, with its exact figures" (
+  seed: u64,
+  quantity: Order,
+) {
+  estimate = rollup.estimate(random_bill(seed), "part 0", quantity)
+  purchases = estimate.purchased_parts.map(part => {
+    Purchase { quantity: bought, price_break, cost } = part.purchase
+    numbers: List<Int> = [
+      part.needed.units,
+      bought * million,
+      price_break.from * million,
+      price_break.price.units,
+      cost.units * 10_000,
+    ]
+    Row { indent: 0, label: part.name, numbers }
+  })
+
+  totals: List<Row> = [
+    Row {
+      indent: 0,
+      label: "Cost of #",
+      numbers: [quantity * million, estimate.cost.total().units * 10_000],
+    },
+    Row { indent: 0, label: "Cost of each", numbers: [estimate.unit_cost.units * 100] },
+  ]
+
+  report = rollup.report(estimate)
+  rows = report.lines().filter(row => not row.is_blank()).map(row => read_row(row))
+  expect rows.filter(row => not row.numbers.is_empty())
+    == all_lines(estimate).map(row_for) + purchases + totals
+  expect report.count("Shared batch, included above:") == estimate.shared_assemblies.size
 }
