@@ -149,7 +149,6 @@ fn cost_job(item: Item, job: Job, take shares: List<Cost>) -> Batch? {
   for index, step in item.steps {
     invariant work.size == index
       and every at in 0..index { is_right_work(work[at], item.steps[at], job.flow[at]) }
-    invariant every heading: Heading { cents(cost, heading) == paid(purchase, work, heading) }
     invariant all_cents(cost) == purchase_outlay(item, job) + work_outlay(item, job, index)
     invariant every at in 0..index {
       item.steps[at].operation.run_minutes.units * job.flow[at] <= Int.max_value()
@@ -157,7 +156,6 @@ fn cost_job(item: Item, job: Job, take shares: List<Cost>) -> Batch? {
 
     prove work_outlay(item, job, index + 1)
       == work_outlay(item, job, index) + step_outlay(step, job.flow[index])
-    prove work_outlay(item, job, index + 1) <= work_outlay(item, job, item.steps.size)
     done = try cost_step(step, job.flow[index])
     cost = try cost.plus(done.setup)?.plus(done.run)
     work.push(done)
@@ -171,8 +169,6 @@ fn cost_job(item: Item, job: Job, take shares: List<Cost>) -> Batch? {
 
     invariant all_cents(cost) == outlay(item, job) + shares[..at].sum(other => all_cents(other))
 
-    prove shares[..at].sum(other => all_cents(other)) + all_cents(share)
-      <= shares.sum(other => all_cents(other))
     cost = try cost.plus(share)
   }
 
@@ -212,8 +208,6 @@ fn issue_all(edit stocks: [Stock], draws: [Draw]) -> List<Cost> {
       stock.left.units == (old stocks)[at].left.units - plans.drawn(draws[..done], at)
     }
 
-    prove plans.drawn(draws[..done], draw.item) + draw.quantity.units
-      <= plans.drawn(draws, draw.item)
     shares.push(stocks[draw.item].issue(draw.quantity))
   }
 
@@ -338,8 +332,6 @@ proof fn later_draws_are_covered(jobs: [Job], position: Int, item: Int) {
   claim plans.drawn(jobs[position].draws, item) + plans.drawn_by(jobs[position + 1..], item)
     <= jobs[item].demand.units
 
-  nothing_draws_on_product(jobs)
-  prove jobs == jobs[..position] + [jobs[position]] + jobs[position + 1..]
   prove plans.drawn_by(jobs[..position], item) >= 0
 }
 

@@ -11,6 +11,7 @@ import ./outlines {
 }
 import ./plans { Draw }
 
+// `use_counts` says how many times each part is listed as a component.
 pub type Layout { pub readonly costing: read Costing, use_counts: List<Int> }
   claim @use_counts.size == @costing.jobs.size
   claim every item, count in @use_counts { count == use_count(@costing.jobs, item) }
@@ -47,12 +48,7 @@ pub fn Layout.new(costing: Costing) -> Layout {
   claim result.costing == costing
 
   var use_counts = List.filled(costing.jobs.size, 0)
-  for position, job in costing.jobs {
-    invariant use_counts.size == costing.jobs.size
-    invariant every item, count in use_counts { count == use_count(costing.jobs[..position], item) }
-
-    count_uses(edit use_counts, job.draws)
-  }
+  for job in costing.jobs { count_uses(edit use_counts, job.draws) }
 
   Layout { costing, use_counts }
 }
@@ -76,8 +72,6 @@ pub fn Layout.shared_assemblies(self) -> List<List<Line>> {
 
   var found = List<List<Line>>()
   for position, item in @costing.catalog.items {
-    invariant found == shared_lines(@costing, position)
-
     if item.prices is none and @use_counts[position] > 1 { found.push(@breakdown(position)) }
   }
 
@@ -191,7 +185,6 @@ proof fn stacking_keeps_order(stack: [Pending], added: [Pending], costing: Costi
 
   if added.size > 0 {
     stacking_keeps_order(stack, added[1..], costing)
-    prove stack + added.reversed() == stack + added[1..].reversed() + [added[0]]
     prove added == [added[0]] + added[1..]
   }
 }

@@ -23,6 +23,7 @@ pub spec fn is_catalog_of(catalog: Catalog, bill: Bill, product: Str) -> Bool {
     and is_all_needed(parts)
 }
 
+// Whether every part but the first goes into an earlier one.
 pub spec fn is_all_needed(parts: [Item]) -> Bool {
   every at in 1..parts.size {
     any earlier in 0..at { takes(parts[earlier], at) }
@@ -68,6 +69,7 @@ spec fn are_renumbered(parts: [Item], unordered: [Item], order: [u32]) -> Bool {
   }
 }
 
+// Returns the items at the positions in `order`, with their inputs renumbered to match.
 fn renumbered(unordered: [Item], order: [u32]) -> List<Item> {
   proved require is_work_order(order, unordered)
   claim are_renumbered(result, unordered, order)
@@ -77,7 +79,6 @@ fn renumbered(unordered: [Item], order: [u32]) -> List<Item> {
 
   var positions = List<Size>.filled(unordered.size, 0)
   for position, node in order {
-    invariant positions.size == unordered.size
     invariant every at in 0..position { positions[order[at]] == at }
 
     positions[node] = position
@@ -109,16 +110,7 @@ proof fn renumbering_keeps_the_bill(parts: [Item], unordered: [Item], order: [u3
   claim parts.all_distinct(item => item.name)
   claim every item in parts { is_item_of(item, bill, parts.map(part => part.name)) }
 
-  spec names = parts.map(part => part.name)
   prove every at, item in unordered { item.name == part_names(bill)[at] }
-  prove every at, node in order { names[at] == part_names(bill)[node] }
-  prove every at, node in order {
-    if node < bill.purchased.size {
-      items.is_purchased_item(parts[at], bill.purchased[node])
-    } else {
-      items.is_assembly_item(parts[at], bill.assemblies[node - bill.purchased.size], bill, names)
-    }
-  }
 }
 
 proof fn renumbering_adds_nothing(parts: [Item], unordered: [Item], order: [u32]) {

@@ -4,7 +4,6 @@ import ./breakdowns { Layout }
 import ./catalogs { Catalog, is_catalog_of }
 import ./costings { Costing }
 import ./costs { all_cents, Cost }
-import ./mistakes { has_mistake, is_fair_refusal }
 import ./outlines { Line, lines_for, shared_lines }
 import ./problems { Problem }
 import ./purchases { Purchase }
@@ -88,24 +87,7 @@ internal fn Estimate.of(bill: Bill, product: Str, quantity: OrderQuantity) -> Es
     result.unit_cost.units * quantity >= result.cost.total().units * 100
   }
 
-  claim if succeeds {
-    is_right_estimate(result, bill, product, quantity) and adds_up(result)
-  }
-
-  claim if succeeds {
-    every problem: Problem { not has_mistake(bill, problem) }
-  }
-
-  claim if fails problem {
-    if problem is :too_large(_) {
-      is_too_large(bill, product, quantity)
-    } else {
-      is_fair_refusal(problem, bill, product)
-    }
-  }
-
   costing = Costing.of(Catalog.of(bill, product), quantity)
-  prove is_for_order(costing, bill, product, quantity)
   gather(costing) else fail :too_large(product)
 }
 

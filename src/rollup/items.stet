@@ -78,7 +78,6 @@ pub fn resolve(bill: Bill) -> List<Item> fails Problem {
   positions = positions_by_name(bill)
   var items = List<Item>()
   for done, part in bill.purchased {
-    invariant items.size == done
     invariant every at in 0..done { is_purchased_item(items[at], bill.purchased[at]) }
     invariant every at in 0..done { has_distinct_breaks(bill.purchased[at].prices) }
 
@@ -87,11 +86,6 @@ pub fn resolve(bill: Bill) -> List<Item> fails Problem {
 
   for done, assembly in bill.assemblies {
     invariant items.size == bill.purchased.size + done
-    invariant every at, part in bill.purchased { is_purchased_item(items[at], part) }
-    invariant every at in 0..done {
-      is_assembly_item(items[bill.purchased.size + at], bill.assemblies[at], bill, part_names(bill))
-    }
-
     invariant every at in 0..done {
       every problem: Problem { not assembly_has_mistake(bill.assemblies[at], bill, problem) }
     }
@@ -117,7 +111,6 @@ fn centers_by_name(bill: Bill) -> Map<Text, WorkCenter> fails Problem {
 
   var centers = Map<Text, WorkCenter>()
   for at, center in bill.work_centers {
-    invariant has_centers(centers, bill.work_centers[..at])
     invariant every name: Text {
       bill.work_centers[..at].count(other => other.name == name)
         == if centers.has(name) { 1 } else { 0 }

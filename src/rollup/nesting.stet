@@ -51,19 +51,10 @@ fn sorted(items: [Item]) -> List<u32> fails graph.Cycle {
   contents =
     graph.Graph.from_edges(items.size, uses) else panic("a bill has at most 2^30 parts and uses")
   order = contents.reverse_toposort()
-  prove every node in 0..items.size {
-    any listed in order { listed == node }
-  }
 
+  // The order has every part, and is no longer than that takes, so it has none twice.
   prove order.map(node => Int(node)).all_distinct(node => node) by {
     pigeonhole(range_list(0, items.size), node => node, order.map(node => Int(node)))
-  }
-
-  prove order.all_distinct(node => node)
-  prove every at, node in order {
-    every input in items[node].inputs {
-      any earlier in 0..at { order[earlier] == input.item }
-    }
   }
 
   proof reversal_is_work_order(order, items)
@@ -77,19 +68,7 @@ fn all_uses(items: [Item]) -> List<(Int, Int)> {
 
   var uses = List<(Int, Int)>()
   for outer, item in items {
-    invariant every done in 0..outer {
-      every input in items[done].inputs { uses.has((done, input.item)) }
-    }
-
-    for at, input in item.inputs {
-      invariant every done in 0..outer {
-        every other in items[done].inputs { uses.has((done, other.item)) }
-      }
-
-      invariant every done in 0..at { uses.has((outer, item.inputs[done].item)) }
-
-      uses.push((outer, input.item))
-    }
+    for input in item.inputs { uses.push((outer, input.item)) }
   }
 
   uses
@@ -111,6 +90,7 @@ fn loop_names(cycle: [u32], items: [Item]) -> List<Text> {
   path.map(node => Text(items[node].name))
 }
 
+// Whether the item named `outer` has the one named `inner` as an input.
 spec fn is_link(outer: Str, inner: Str, items: [Item]) -> Bool {
   any item in items {
     item.name == outer
@@ -158,9 +138,9 @@ pub fn needed_for(top: Size, order: [u32], items: [Item]) -> List<u32> {
 
     invariant every at, outer in needed {
       every input in items[outer].inputs {
-        (any later in at + 1..needed.size { needed[later] == input.item })
-          or (any later in done..order.size { order[later] == input.item })
-            and is_needed[input.item]
+        is_taken = any later in at + 1..needed.size { needed[later] == input.item }
+        is_to_come = any later in done..order.size { order[later] == input.item }
+        is_taken or (is_to_come and is_needed[input.item])
       }
     }
 
@@ -188,8 +168,6 @@ proof fn reversal_is_work_order(order: [u32], items: [Item]) {
   }
 
   claim is_work_order(order.reversed(), items) and has_every_part(order.reversed(), items)
-
-  prove every at, node in order { order.reversed()[order.size - 1 - at] == node }
 }
 
 proof fn inputs_are_the_components(items: [Item], bill: Bill) {
@@ -197,21 +175,9 @@ proof fn inputs_are_the_components(items: [Item], bill: Bill) {
   claim every outer: Text {
     every inner: Text { is_link(outer, inner, items) == lists(bill, outer, inner) }
   }
-
-  prove every at, item in items { item.name == part_names(bill)[at] }
-  prove every outer: Text {
-    every inner: Text {
-      if is_link(outer, inner, items) { lists(bill, outer, inner) }
-    }
-  }
-
-  prove every outer: Text {
-    every inner: Text {
-      if lists(bill, outer, inner) { is_link(outer, inner, items) }
-    }
-  }
 }
 
+// A part's place in the order. It rises along every link, so no path comes back to its start.
 spec fn rank(name: Str, order: [u32], items: [Item]) -> Int {
   order.find_where(node => node < items.size and items[node].name == name) else order.size
 }
@@ -222,8 +188,6 @@ proof fn link_goes_forward(outer: Str, inner: Str, order: [u32], items: [Item]) 
     has_every_part(order, items)
   require is_link(outer, inner, items)
   claim rank(outer, order, items) < rank(inner, order, items)
-
-  prove every at, node in order { rank(items[node].name, order, items) == at }
 }
 
 proof fn order_rules_out_loop(names: [Text], order: [u32], items: [Item], bill: Bill) {

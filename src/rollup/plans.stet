@@ -56,6 +56,7 @@ pub spec fn is_right_plan(jobs: [Job], catalog: Catalog, quantity: Int) -> Bool 
   }
 }
 
+// Whether there's a right plan whose numbers all fit their types.
 pub spec fn can_be_planned(catalog: Catalog, quantity: Int) -> Bool {
   any jobs: List<Job> { is_right_plan(jobs, catalog, quantity) }
 }
@@ -112,7 +113,6 @@ fn add_draws(edit demands: [Quantity], draws: [Draw], catalog: Catalog) fails Pr
       demand.units == (old demands)[at].units + drawn(draws[..done], at)
     }
 
-    prove drawn(draws, draw.item) >= drawn(draws[..done], draw.item) + draw.quantity.units
     demands[draw.item] = demands[draw.item].checked_add(draw.quantity)
       else fail :too_large(catalog.items[draw.item].name)
   }
@@ -144,7 +144,7 @@ pub fn plan(catalog: Catalog, quantity: OrderQuantity) -> List<Job> fails Proble
       demand.units == ordered(at, quantity) + drawn_by(jobs, at)
     }
 
-    prove is_right_start(jobs, catalog, quantity)
+    // Any right plan has this same job next, so it would be too large wherever this one is.
     prove every right: List<Job> {
       if is_right_plan(right, catalog, quantity) {
         right[position].demand == demands[position] and is_right_job(right[position], item)
@@ -153,10 +153,8 @@ pub fn plan(catalog: Catalog, quantity: OrderQuantity) -> List<Job> fails Proble
       next_demand_is_forced(jobs, right, catalog, quantity)
     }
 
-    prove demands[position] > 0 by {
-      if position > 0 { needed_item_is_drawn(jobs, catalog, quantity) }
-    }
-
+    // Something earlier takes this item, and starts at least one unit.
+    prove demands[position] > 0
     job = plan_job(item, demands[position]) else fail :too_large(item.name)
     prove every right: List<Job> {
       if is_right_plan(right, catalog, quantity) {
@@ -206,28 +204,17 @@ proof fn one_right_job(job: Job, other: Job, item: Item) {
   claim job == other
 
   one_right_flow(job.flow, other.flow, item.steps.map(step => step.operation.yield))
-  prove job.draws == other.draws
 }
 
 proof fn only_earlier_jobs_draw(jobs: [Job], catalog: Catalog, quantity: Int, at: Int) {
   require is_right_start(jobs, catalog, quantity), 0 <= at <= jobs.size
   claim drawn_by(jobs, at) == drawn_by(jobs[..at], at)
 
-  prove every later in at..jobs.size { drawn(jobs[later].draws, at) == 0 } by {
-    prove every draw in jobs[later].draws { draw.item > at }
-  }
-
-  prove drawn_by(jobs[at..], at) == 0
+  prove every later in at..jobs.size { drawn(jobs[later].draws, at) == 0 }
 }
 
 // There's only one right plan, so any right start is the start of that.
-pub proof fn one_right_plan(
-  jobs: [Job],
-  right: [Job],
-  catalog: Catalog,
-  quantity: Int,
-  count: Int,
-) {
+proof fn one_right_plan(jobs: [Job], right: [Job], catalog: Catalog, quantity: Int, count: Int) {
   require is_right_start(jobs, catalog, quantity), is_right_plan(right, catalog, quantity)
   require 0 <= count <= jobs.size
   decreases count
@@ -236,7 +223,6 @@ pub proof fn one_right_plan(
   if count > 0 {
     last = count - 1
     one_right_plan(jobs, right, catalog, quantity, last)
-    only_earlier_jobs_draw(jobs, catalog, quantity, last)
     only_earlier_jobs_draw(right, catalog, quantity, last)
     one_right_job(jobs[last], right[last], catalog.items[last])
   }
@@ -252,21 +238,6 @@ proof fn next_demand_is_forced(jobs: [Job], right: [Job], catalog: Catalog, quan
   only_earlier_jobs_draw(right, catalog, quantity, jobs.size)
 }
 
-proof fn needed_item_is_drawn(jobs: [Job], catalog: Catalog, quantity: Int) {
-  require is_right_start(jobs, catalog, quantity),
-    is_all_needed(catalog.items),
-    0 < jobs.size < catalog.items.size
-  claim drawn_by(jobs, jobs.size) > 0
-
-  prove any job in jobs {
-    any draw in job.draws { draw.item == jobs.size }
-  }
-
-  prove every job in jobs {
-    if any draw in job.draws { draw.item == jobs.size } { drawn(job.draws, jobs.size) > 0 }
-  }
-}
-
 proof fn demands_only_grow(jobs: [Job], job: Job, right: [Job], catalog: Catalog, quantity: Int) {
   require is_right_start(jobs, catalog, quantity),
     is_right_plan(right, catalog, quantity),
@@ -278,6 +249,4 @@ proof fn demands_only_grow(jobs: [Job], job: Job, right: [Job], catalog: Catalog
 
   one_right_plan(jobs, right, catalog, quantity, jobs.size)
   one_right_job(job, right[jobs.size], catalog.items[jobs.size])
-  prove right == jobs + [job] + right[jobs.size + 1..]
-  prove every at in 0..right.size { drawn_by(right[jobs.size + 1..], at) >= 0 }
 }

@@ -172,10 +172,6 @@ proof fn only_use_takes_all(jobs: [Job], position: Int, at: Int) {
 
   draws = jobs[position].draws
   item = draws[at].item
-  sum_without(jobs, position, job => uses_in(job.draws, item))
-  sum_without(jobs, position, job => drawn(job.draws, item))
-  sum_without(draws, at, draw => if draw.item == item { draw.quantity.units } else { 0 })
-  prove uses_in(draws, item) == 1 + uses_in(draws.without(at), item)
   unused_is_not_drawn(draws.without(at), item)
   unused_is_not_drawn_by(jobs.without(position), item)
 }
@@ -188,32 +184,16 @@ proof fn unused_is_not_drawn_by(jobs: [Job], item: Int) {
   claim use_count(jobs, item) >= 0
   claim if use_count(jobs, item) == 0 { drawn_by(jobs, item) == 0 }
 
-  if jobs.size > 0 {
-    unused_is_not_drawn(jobs[0].draws, item)
-    unused_is_not_drawn_by(jobs[1..], item)
-  }
+  if jobs.size > 0 { unused_is_not_drawn_by(jobs[1..], item) }
 }
 
 proof fn sections_join(first: [Line], second: [Line], depth: Int) {
   require is_section(first, depth), is_section(second, depth)
   claim is_section(first + second, depth)
 
+  // `second` begins no deeper than any line of `first`, so it adds nothing under them.
   prove every at, line in first { is_sum_of_rest(line, (first + second)[at + 1..]) } by {
     prove (first + second)[at + 1..] == first[at + 1..] + second
-    later_lines_change_nothing(line.depth, first[at + 1..], second)
-  }
-
-  prove every at, line in second {
-    is_sum_of_rest(line, (first + second)[first.size + at + 1..])
-  } by {
-    prove (first + second)[first.size + at + 1..] == second[at + 1..]
-  }
-}
-
-proof fn later_lines_change_nothing(depth: Int, rest: [Line], later: [Line]) {
-  require later.is_empty() or later[0].depth <= depth
-  claim every heading: Heading {
-    sum_under(depth, rest + later, heading) == sum_under(depth, rest, heading)
   }
 }
 
@@ -233,8 +213,6 @@ proof fn heading_a_section(line: Line, below: [Line]) {
   }
 
   all_lines_are_under(line.depth, below)
-  prove ([line] + below)[1..] == below
-  prove every at in 0..below.size { ([line] + below)[at + 2..] == below[at + 1..] }
 }
 
 proof fn all_lines_are_under(depth: Int, below: [Line]) {

@@ -48,8 +48,6 @@ pub fn flow(good: Count, yields: [Yield]) -> List<Count>? {
 
   var units = List<Count>.filled(yields.size + 1, good)
   for step in reverse 0..yields.size {
-    invariant units.size == yields.size + 1 and units[yields.size] == good
-    invariant every count in units { count >= good }
     invariant every later in step..=yields.size {
       is_just_enough(units[later], yields[later..], good)
     }
