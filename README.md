@@ -94,7 +94,13 @@ fn main() {
 ```
 
 ## What's proved, and what isn't
-Once a bill's names have been looked up, these are **proved** for every order that gets an answer:
+The proofs run from the `Bill` that `estimate` is given to the `Estimate` or the refusal that it
+returns, for every bill and order. The claims are in [rollup.stet](src/rollup/rollup.stet), and
+`stet prove --list-claims -v` shows the terms that they use.
+
+These are **proved** of every estimate:
+- It's worked out from the product and just the parts that go into it, with the components,
+  quantities, operations, rates and prices that the bill gives them.
 - The number started at each operation delivers what's needed at the stated yields, and one fewer
   wouldn't. Each unit that reaches an operation gets the components that are added there.
 - Each part is made or bought for the sum of all its uses, rounded up to a whole number. More is
@@ -102,13 +108,40 @@ Once a bill's names have been looked up, these are **proved** for every order th
 - Each purchase, setup and run is charged to the nearest cent, with scrapped units paid for in full.
 - The product's material, labor and overhead are each exactly the sum of those charges, and each use
   of a part pays its share by quantity, to within a cent under each heading.
-- The cost of each, times the quantity, covers the cost of the batch.
+- The cost of each is the batch's cost divided by the quantity, and rounded up to four places.
+- The breakdowns show those very quantities and costs, and the purchased parts are those very
+  purchases, each once and in order of name.
+- The breakdown begins with the product's cost. In it and in each shared batch, an assembly's line
+  is, in each column of money, the sum of the lines one level under it.
 
-It's **checked on every call** that each assembly comes before its components in the order of work,
-so one that contains itself can't be costed.
+These are **proved** of refusals:
+- A bill never gets an estimate if it has a loop, a name that's defined twice or not at all, two
+  prices from one quantity, an empty assembly, or a component whose operation is unclear. That's so
+  even where the product doesn't use the part.
+- If it's refused for a name, a price or an empty assembly, it has the very mistake that's reported.
+  A product is only called unknown if it isn't in the bill.
+- An order is only refused as too large if a right quantity, time or cost is over its limit in
+  [NOTES.md](NOTES.md). So a sound order within the limits is never refused.
 
-These are **only tested**, partly against a plain model on random bills: reading the JSON, looking up
-names, showing the right loop, that a sound order isn't refused, copying the proved figures into the
-estimate, that the breakdown's lines add up, and the printed tables.
+It's **checked on every call** that a loop is real before it's shown: each assembly in it lists the
+next. The search for one is the `graph` library's, which doesn't prove that, and a false loop would
+end in a panic. The proofs take that library's own claims about sorting as given.
+
+It's also proved that no index, sum or contract in this project's code can fail, apart from counters
+that would have to pass 2^63. That leaves the `panic` calls that `stet check -v` lists, such as the
+one for a bill with over 2^30 parts or uses. Nothing is proved about panics inside Stet's libraries,
+about time and memory, or that every call ends.
+
+These are **only tested**:
+- Reading the JSON, which includes its defaults and what it refuses.
+- The printed tables, which are read back and compared with the estimate on random bills.
+- The command's arguments, messages and exit codes.
+- That the limits are the numbers in NOTES.md, each from both sides, and which part a refusal for
+  size names.
+- That the uses of a part add up to its own batch or purchase, to the cent. The proofs only give
+  that for the product's total.
+- Very wide and very deep bills, and adding the library to another project as shown above.
+
+Costs and quantities are also compared with a plain model on random bills, in case a claim is wrong.
 
 [NOTES.md](NOTES.md) has the choices that were made where the specification is silent.
