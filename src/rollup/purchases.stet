@@ -40,10 +40,10 @@ pub fn buy(prices: PriceBreaks, needed: Count) -> Purchase? {
   claim if result is some(purchase) { purchase.cost.units == cents_to_buy(prices, needed) }
   claim (result is none) == (cents_to_buy(prices, needed) > costs.most_cents)
 
-  smallest = prices.min_by(offer => offer.from) else panic("a part has at least one price")
+  smallest = prices.min_by(offer => offer.from) else never
   quantity = max(needed, smallest.from)
-  price_break = prices.filter(offer => offer.from <= quantity).max_by(offer => offer.from)
-    else panic("the smallest break is earned")
+  price_break =
+    prices.filter(offer => offer.from <= quantity).max_by(offer => offer.from) else never
   cents = try quantity.mul_div(price_break.price.units, rate_units_per_cent, :half_up)
   Purchase { quantity, price_break, cost: Money.units(cents) }
 }
