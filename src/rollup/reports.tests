@@ -41,6 +41,27 @@ test "a name can't add a line or send the terminal a command" {
   expect text.lines().size == 8 and not text.contains("\u{1b}")
 }
 
+test "a part number that's padded with spaces stays at its own level" {
+  top = assembly("top", [component("leg"), component("  1042")])
+  leg = assembly("leg", [component("rod")])
+  source = bill([part("rod", 5), part("  1042", 7)], [top, leg])
+  expect report(Estimate.of(source, "top", 1)) == """
+    Item        Needed  Started  Material  Labor  Overhead  Total
+    top              1        1     12.00   0.00      0.00  12.00
+      leg            1        1      5.00   0.00      0.00   5.00
+        rod          1               5.00   0.00      0.00   5.00
+      "  1042"       1               7.00   0.00      0.00   7.00
+
+    Purchased part  Needed  Bought  Break  Price  Cost
+    "  1042"             1       1     1+   7.00  7.00
+    rod                  1       1     1+   5.00  5.00
+
+    Cost of 1       12.00
+    Cost of each  12.0000
+
+    """
+}
+
 test "a price has at least its cents" {
   expect [price(0), price(1200), price(0.5), price(0.000125)]
     == ["0.00", "1,200.00", "0.50", "0.000125"]
