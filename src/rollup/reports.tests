@@ -1,3 +1,4 @@
+import ./bills { Assembly, Name }
 import ./samples { assembly, bill, component, operation, part }
 
 test "a report has the breakdown, each shared batch, the purchases and the cost" {
@@ -60,6 +61,47 @@ test "a part number that's padded with spaces stays at its own level" {
     Cost of each  12.0000
 
     """
+}
+
+// Spaces of several widths, invisible marks, a blank letter, a lone accent and control characters.
+const unseen: List<Text> = [
+  " ",
+  "\u{a0}",
+  "\u{3000}",
+  "\u{200b}",
+  "\u{200e}",
+  "\u{feff}",
+  "\u{3164}",
+  "\u{301}",
+  "\t",
+  "\n",
+]
+
+// The columns that a reader sees as empty at the start of a row.
+fn margin(row: Str) -> Int {
+  var columns = 0
+  for c in row.chars {
+    width = unicode.char_width(c)
+    if width > 0 and not c.is_space() and not unicode.is_default_ignorable(c) { break }
+    columns += width
+  }
+
+  columns
+}
+
+test "a row's margin shows its level, whatever its name" (picks: List<u8>, rest: Name) {
+  start = picks.map(pick => unseen[Int(pick) % unseen.size]).join("")
+  (top, hub, rod): (Name, Name, Name) = ("{start}{rest}1", "{start}{rest}2", "{start}{rest}3")
+  turn = operation("{start}{rest}4", setup: 1)
+  assemblies: List<Assembly> = [
+    assembly(top, [component(hub), component(hub)]),
+    assembly(hub, [component(rod)], [turn]),
+  ]
+
+  rows = report(Estimate.of(bill([part(rod, 1)], assemblies), top, 1)).lines()
+  expect rows[1..4].map(row => margin(row)) == [0, 2, 2]  // the product, and two uses of the hub
+  expect rows[6..10].map(row => margin(row)) == [0, 2, 2, 2]  // the hub, rod, setup and run
+  expect margin(rows[12]) == 0  // the purchase
 }
 
 test "a price has at least its cents" {
