@@ -38,6 +38,8 @@ SPEC.md is silent on these. Each has the answer that the program gives today.
 - These are refused: an unknown field, a name that's blank or not defined, two parts or two work
   centers of one name, two prices from one quantity, and an assembly with no components and no
   operations. Names are compared exactly, including their case.
+- In the tables, a name that begins with a space or an invisible character is put in quotes, so that
+  a line's indent always shows its level.
 - An assembly may list a part twice, which counts as two uses. Its operations may share a name,
   unless a component is added at that name.
 - A part's combined quantity, and the minutes of a setup or of a whole run, can be up to about 9

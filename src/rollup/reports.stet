@@ -40,7 +40,7 @@ fn breakdown_row(line: Line) -> List<Text> {
   }
 
   amounts = [cost.material, cost.labor, cost.overhead, cost.total()]
-  ["  ".repeat(depth) + name + note, needed, started]
+  ["  ".repeat(depth) + label(name) + note, needed, started]
     + amounts.map(amount => amount.text().with_commas())
 }
 
@@ -51,7 +51,7 @@ fn purchase_table(parts: [PartToBuy]) -> Text {
   for part in parts {
     purchase = part.purchase
     rows.push([
-      part.name,
+      label(part.name),
       number(part.needed),
       purchase.quantity.with_commas(),
       "{purchase.price_break.from.with_commas()}+",
@@ -79,6 +79,16 @@ fn aligned(rows: [List<Text>]) -> Text {
 
 fn alignment(column: Int) -> Align {
   if column == 0 { :left } else { :right }
+}
+
+// A name that begins with a space, or anything else that doesn't show, is put in quotes. It would
+// otherwise look indented, and so seem to belong to the line above.
+fn label(name: Str) -> Text {
+  if name.chars.first() is some(first) and is_visible(first) { name } else { "\"{name}\"" }
+}
+
+fn is_visible(c: Char) -> Bool {
+  unicode.char_width(c) > 0 and not c.is_space() and not unicode.is_default_ignorable(c)
 }
 
 fn number<D: Decimal>(value: D) -> Text { value.text().without_trailing_zeros().with_commas() }
