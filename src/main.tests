@@ -37,6 +37,15 @@ test "a mistake in the bill is reported with its line" with scenarios {
   })
 }
 
+test "an unknown field is named, and its line is given once" with scenarios {
+  as_scrap = cart.utf8_lossy().replace(`"yield": 0.95`, `"scrap": 0.05`)
+  place = `"assemblies[1].operations[0].scrap": line 30`
+  with_tool(() => {
+    expect run_command("- cart 1", input: as_scrap)
+      == refused("{place}: the name at column 96 isn't allowed here")
+  })
+}
+
 test "an order that can't be costed is refused" with scenarios {
   with_tool(() => {
     expect run_command("cart.json sled 1") == refused(`there's no part named "sled" in the bill`)
