@@ -79,6 +79,31 @@ test "a damaged bill is costed or refused, and never crashes" (position: u16, ne
   })
 }
 
+// Damages each of the example's fields in turn, in its name, its syntax or its value.
+test "a refusal of the JSON gives the line once, and names any field that's at fault" {
+  text = cart.utf8_lossy()
+  pieces = text.split_text(`": `)
+  count = each(1..pieces.size)
+  (before, after) = (pieces[..count].join(`": `), pieces[count..].join(`": `))
+  field = before.cut_last('"').1 else panic("a name begins with a quote")
+  (damage, named) = each(
+    (`s": `, "{field}s"),
+    (`_of_some_kind": `, "{field}_of_some_kind"),
+    (`": [[]], "other": `, Text(field)),
+    (`" `, ""),
+  )
+
+  source = before + damage + after
+  _ = rollup.Bill.from_json(source) catch e {
+    message = describe(e, source)
+    expect message.contains(named)
+    expect message.count("line ") == 1 and message.contains("line {before.count("\n") + 1}")
+    return
+  }
+
+  expect false
+}
+
 test "a reader that goes away ends the tool with 141" with scenarios {
   with_tool(() => {
     process = start_command("cart.json cart 1")
