@@ -27,10 +27,13 @@ fn give_up(failure: Failure, message: Str) -> u8 {
   io.report(failure.exit_code, "rollup: {system.unquoted_line(message)}")
 }
 
+// Says what's wrong, and on which line. Some of json's reasons give the line already.
 fn describe(problem: json.Error, source: [u8]) -> Text {
-  offset = problem.offset else return "{problem}"
+  message = problem.public_message()
+  offset = problem.offset else return message
   before = source.slice(0, offset) else panic("a JSON error is inside its source")
-  "line {before.count(byte => byte == '\n') + 1}: {problem}"
+  line = "line {before.count(byte => byte == '\n') + 1}"
+  if "{problem.reason}".contains(line) { message } else { "{line}: {message}" }
 }
 
 fn main() -> u8 {
