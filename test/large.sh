@@ -35,3 +35,24 @@ code=0
 bill 100000 1 1 | "$PROGRAM" - a0 1 > out 2> err || code=$?
 [ "$code" = 1 ] || { echo "a long loop: expected exit code 1, but got $code"; exit 1; }
 grep -qF '"a99999" -> "a0"' err || { echo "a long loop wasn't shown to its end"; exit 1; }
+
+# Costs one of "top" from the bill in long.json, and expects the total $2. That takes a second or
+# two, or minutes if some step searches one long list for each entry of another.
+expect_quick_total() {
+  timeout 30 "$PROGRAM" long.json top 1 > out || { echo "$1: exit code $? (124 is too slow)"; exit 1; }
+  grep -q "^Cost of 1  *$2\$" out || { echo "$1: expected $2, but got: $(tail -n 2 out)"; exit 1; }
+}
+
+# Each operation takes a minute, and adds a bolt.
+awk -v count=200000 'BEGIN {
+  print "{\"work_centers\": [{\"name\": \"bench\", \"labor_rate\": 60, \"overhead_rate\": 30}],"
+  print "\"purchased\": [{\"name\": \"bolt\", \"prices\": [{\"from\": 1, \"price\": 1}]}],"
+  print "\"assemblies\": [{\"name\": \"top\", \"components\": ["
+  for (i = 0; i < count; i++)
+    printf "%s{\"part\": \"bolt\", \"quantity\": 1, \"operation\": \"fit %d\"}\n", i ? "," : "", i
+  print "], \"operations\": ["
+  for (i = 0; i < count; i++)
+    printf "%s{\"name\": \"fit %d\", \"work_center\": \"bench\", \"run_minutes\": 1}\n", i ? "," : "", i
+  print "]}]}"
+}' > long.json
+expect_quick_total "a component at each operation" 500,000.00
