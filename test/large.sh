@@ -56,3 +56,38 @@ awk -v count=200000 'BEGIN {
   print "]}]}"
 }' > long.json
 expect_quick_total "a component at each operation" 500,000.00
+
+# Every list that a bill has is long here, and every kind of name is looked up as often. The top
+# takes one kit in many small uses. Each of the kit's operations adds a bolt, at its last break, and
+# an assembly with a part and a work center of its own, which all comes to 4.25.
+awk -v count=200000 '
+  # Prints an entry for each number, with that number in place of # and " in place of `.
+  function list(entry,    pieces, size, i, at, text) {
+    gsub(/`/, "\"", entry)
+    size = split(entry, pieces, "#")
+    for (i = 1; i <= count; i++) {
+      text = pieces[1]
+      for (at = 2; at <= size; at++) text = text i pieces[at]
+      print text (i < count ? "," : "")
+    }
+  }
+
+  BEGIN {
+    print "{\"work_centers\": ["
+    list("{`name`: `c#`, `labor_rate`: 60, `overhead_rate`: 30}")
+    print "], \"purchased\": [{\"name\": \"bolt\", \"prices\": ["
+    list("{`from`: #, `price`: 0.25}")
+    print "]},"
+    list("{`name`: `p#`, `prices`: [{`from`: 1, `price`: 1}]}")
+    print "], \"assemblies\": [{\"name\": \"top\", \"components\": ["
+    list("{`part`: `kit`, `quantity`: 0.000005}")
+    print "]}, {\"name\": \"kit\", \"components\": ["
+    list("{`part`: `bolt`, `quantity`: 1}, {`part`: `a#`, `quantity`: 1, `operation`: `fit #`}")
+    print "], \"operations\": ["
+    list("{`name`: `fit #`, `work_center`: `c#`, `run_minutes`: 1}")
+    print "]},"
+    list("{`name`: `a#`, `components`: [{`part`: `p#`, `quantity`: 1}], " \
+      "`operations`: [{`name`: `fit`, `work_center`: `c#`, `run_minutes`: 1}]}")
+    print "]}"
+  }' > long.json
+expect_quick_total "every list long" 850,000.00
