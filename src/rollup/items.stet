@@ -198,22 +198,48 @@ fn assembly_item(
     Step { operation, center }
   })
 
+  named_steps = steps_by_name(operations)
   inputs = components.map(component => {
     item = positions.get(component.part) else fail Problem.unknown_component(name, component.part)
-    Input { item, quantity: component.quantity, step: entry_step(assembly, component) }
+    Input { item, quantity: component.quantity, step: entry_step(name, component, named_steps) }
   })
 
   Item { name, prices: none, steps, inputs }
 }
 
-// Operations may share a name, as two inspections would, unless a component is added at that name.
-fn entry_step(assembly: Assembly, component: Component) -> Size fails Problem {
-  name = component.operation else return 0
-  step = assembly.operations.find_where(operation => operation.name == name)
-    else fail :unknown_operation(assembly.name, name)
-  if assembly.operations[step + 1..].any(operation => operation.name == name) {
-    fail :ambiguous_operation(assembly.name, name)
+// The step that has a name, if only one does.
+type NamedStep = only(Size) | several
+
+spec fn has_steps(named_steps: Map<Text, NamedStep>, operations: [Operation]) -> Bool {
+  every name: Text {
+    count = operations.count(operation => operation.name == name)
+    match named_steps.get(name) {
+      none => count == 0
+      some(:only(step)) => count == 1 and step < operations.size and operations[step].name == name
+      some(:several) => count > 1
+    }
+  }
+}
+
+fn steps_by_name(operations: [Operation]) -> Map<Text, NamedStep> {
+  claim has_steps(result, operations)
+
+  var named_steps = Map<Text, NamedStep>()
+  for step, operation in operations {
+    invariant has_steps(named_steps, operations[..step])
+
+    named: NamedStep = if named_steps.has(operation.name) { :several } else { :only(step) }
+    named_steps[operation.name] = named
   }
 
+  named_steps
+}
+
+// Operations may share a name, as two inspections would, unless a component is added at that name.
+fn entry_step(assembly: Str, component: Component, named_steps: Map<Text, NamedStep>) -> Size
+    fails Problem {
+  name = component.operation else return 0
+  named = named_steps.get(name) else fail :unknown_operation(assembly, name)
+  :only(step) = named else fail :ambiguous_operation(assembly, name)
   step
 }
