@@ -127,10 +127,10 @@ It's **checked on every call** that a loop is real before it's shown: each assem
 next. The search for one is the `graph` library's, which doesn't prove that, and a false loop would
 end in a panic. The proofs take that library's own claims about sorting as given.
 
-It's also proved that no index, sum or contract in this project's code can fail, apart from counters
-that would have to pass 2^63. That leaves the `panic` calls that `stet check -v` lists, such as the
-one for a bill with over 2^30 parts or uses. Nothing is proved about panics inside Stet's libraries,
-about time and memory, or that every call ends.
+It's also proved that `estimate` always ends, and that no index, sum or contract in this project's
+code can fail, apart from counters that would have to pass 2^63. That leaves the `panic` calls that
+`stet check -v` lists, such as the one for a bill with over 2^30 parts or uses. Nothing is proved
+about panics inside Stet's libraries, or about time and memory.
 
 These are **only tested**:
 - Reading the JSON, which includes its defaults and what it refuses.

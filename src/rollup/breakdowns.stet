@@ -85,6 +85,7 @@ fn Layout.breakdown(self, top: Size) -> List<Line> {
 
   var lines = List<Line>(), stack: List<Pending> = [:part(top, 0)]
   while stack.pop() is some(next) {
+    decreases lines_for(@costing, top, 0).size - lines.size
     invariant every waiting in stack { is_in(waiting, @costing) }
     invariant lines + still_to_write(stack, @costing) == lines_for(@costing, top, 0)
 

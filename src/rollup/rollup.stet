@@ -38,6 +38,9 @@ pub fn estimate(bill: Bill, product: Str, quantity: OrderQuantity) -> Estimate f
     }
   }
 
+  // No bill, however it's looped or nested, keeps a caller waiting forever.
+  claim terminates
+
   Estimate.of(bill, product, quantity)
 }
 
