@@ -106,8 +106,9 @@ These are **proved** of every estimate:
 - Each part is made or bought for the sum of all its uses, rounded up to a whole number. More is
   bought only to meet the supplier's minimum, and the price is that of the highest break reached.
 - Each purchase, setup and run is charged to the nearest cent, with scrapped units paid for in full.
-- The product's material, labor and overhead are each exactly the sum of those charges, and each use
-  of a part pays its share by quantity, to within a cent under each heading.
+- The product's material, labor and overhead are each exactly the sum of those charges.
+- Each use of a part pays its share by quantity, to within a cent under each heading, and together
+  its uses pay exactly what its batch or purchase cost.
 - The cost of each is the batch's cost divided by the quantity, and rounded up to four places.
 - The breakdowns show those very quantities and costs, and the purchased parts are those very
   purchases, each once and in order of name.
@@ -138,8 +139,6 @@ These are **only tested**:
 - The command's arguments, messages and exit codes.
 - That the limits are the numbers in NOTES.md, each from both sides, and which part a refusal for
   size names.
-- That the uses of a part add up to its own batch or purchase, to the cent. The proofs only give
-  that for the product's total.
 - Very wide and very deep bills, and adding the library to another project as shown above.
 
 Costs and quantities are also compared with a plain model on random bills, in case a claim is wrong.

@@ -175,6 +175,26 @@ fn cost_job(item: Item, job: Job, take shares: List<Cost>) -> Batch? {
   Batch { purchase, work, shares, cost }
 }
 
+// What these draws are charged for the item at position `item`.
+spec fn charged(draws: [Draw], shares: [Cost], item: Int, heading: Heading) -> Int {
+  decreases draws.size
+
+  draw = draws.last() else return 0
+  share = shares.last() else return 0
+  charged(draws[..draws.size - 1], shares[..shares.size - 1], item, heading)
+    + if draw.item == item { cents(share, heading) } else { 0 }
+}
+
+// The same for all the draws of these jobs.
+spec fn charged_to(jobs: [Job], batches: [Batch], item: Int, heading: Heading) -> Int {
+  decreases jobs.size
+
+  job = jobs.first() else return 0
+  batch = batches.first() else return 0
+  charged(job.draws, batch.shares, item, heading)
+    + charged_to(jobs[1..], batches[1..], item, heading)
+}
+
 // Takes each draw out of its part's stock, and returns what each one costs.
 fn issue_all(edit stocks: [Stock], draws: [Draw]) -> List<Cost> {
   proved require every draw in draws { draw.item < stocks.size }
@@ -202,8 +222,22 @@ fn issue_all(edit stocks: [Stock], draws: [Draw]) -> List<Cost> {
       == in_stock(old stocks, heading)
   }
 
+  claim every at, stock in stocks {
+    every heading: Heading {
+      charged(draws, result, at, heading) + cents(stock.worth, heading)
+        == cents((old stocks)[at].worth, heading)
+    }
+  }
+
   var shares = List<Cost>()
   for done, draw in draws {
+    invariant shares.size == done and every at, stock in stocks {
+      every heading: Heading {
+        charged(draws[..done], shares, at, heading) + cents(stock.worth, heading)
+          == cents((old stocks)[at].worth, heading)
+      }
+    }
+
     invariant stocks.size == (old stocks).size and every at, stock in stocks {
       stock.left.units == (old stocks)[at].left.units - plans.drawn(draws[..done], at)
     }
@@ -238,6 +272,15 @@ pub spec fn pays_fair_shares(batch: Batch, job: Job, batches: [Batch], jobs: [Jo
     }
 }
 
+// Whether the uses of each part are charged, between them, just what its batch cost.
+pub spec fn is_all_charged(jobs: [Job], batches: [Batch]) -> Bool {
+  every at in 1..batches.size {
+    every heading: Heading {
+      charged_to(jobs, batches, at, heading) == cents(batches[at].cost, heading)
+    }
+  }
+}
+
 // Returns a batch for each of the catalog's items, in the same order, so the product's is first.
 pub fn roll_up(catalog: Catalog, jobs: [Job]) -> List<Batch> fails Problem {
   require jobs.size == catalog.items.size
@@ -259,6 +302,7 @@ pub fn roll_up(catalog: Catalog, jobs: [Job]) -> List<Batch> fails Problem {
     }
   }
 
+  claim if succeeds { is_all_charged(jobs, result) }
   claim fails == is_too_much_work(catalog, jobs)
   claim if fails problem { problem is :too_large(_) }
   claim if succeeds { all_cents(result[0].cost) == total_outlay(catalog, jobs, 0) }
@@ -286,6 +330,13 @@ pub fn roll_up(catalog: Catalog, jobs: [Job]) -> List<Batch> fails Problem {
 
     invariant every heading: Heading {
       in_stock(stocks, heading) == batches.sum(batch => spent(batch, heading))
+    }
+
+    invariant every at, stock in stocks {
+      every heading: Heading {
+        charged_to(jobs[position..], batches[position..], at, heading) + cents(stock.worth, heading)
+          == cents(stock.cost, heading)
+      }
     }
 
     invariant all_in_stock(stocks) == total_outlay(catalog, jobs, position)

@@ -1,5 +1,7 @@
 // Runs both passes for an order, and keeps their figures together.
-import ./batches { Batch, is_right_batch, is_too_much_work, pays_fair_shares, roll_up, spent }
+import ./batches {
+  Batch, is_all_charged, is_right_batch, is_too_much_work, pays_fair_shares, roll_up, spent,
+}
 import ./bills { OrderQuantity }
 import ./catalogs { Catalog, is_all_needed }
 import ./costs { cents, Heading }
@@ -21,6 +23,8 @@ pub type Costing {
     is_right_batch(batch, @catalog.items[at], @jobs[at])
       and pays_fair_shares(batch, @jobs[at], @batches, @jobs)
   }
+  // A part's uses add up to its own batch or purchase, to the cent.
+  claim is_all_charged(@jobs, @batches)
   // Every cent reaches the product once, under its own heading.
   claim every heading: Heading {
     cents(@batches[0].cost, heading) == @batches.sum(batch => spent(batch, heading))
