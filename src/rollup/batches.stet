@@ -231,6 +231,7 @@ fn issue_all(edit stocks: [Stock], draws: [Draw]) -> List<Cost> {
 
   var shares = List<Cost>()
   for done, draw in draws {
+    // Each stock has lost just the cost that's been charged, and the quantity that's been drawn.
     invariant shares.size == done and every at, stock in stocks {
       every heading: Heading {
         charged(draws[..done], shares, at, heading) + cents(stock.worth, heading)

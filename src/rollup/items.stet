@@ -86,6 +86,8 @@ pub fn resolve(bill: Bill) -> List<Item> fails Problem {
 
   for done, assembly in bill.assemblies {
     invariant items.size == bill.purchased.size + done
+
+    // Any mistake in the assemblies so far would have been refused.
     invariant every at in 0..done {
       every problem: Problem { not assembly_has_mistake(bill.assemblies[at], bill, problem) }
     }
@@ -93,7 +95,6 @@ pub fn resolve(bill: Bill) -> List<Item> fails Problem {
     items.push(assembly_item(assembly, positions, centers, proof_only(bill)))
   }
 
-  prove every at, item in items { item.name == part_names(bill)[at] }
   items
 }
 
@@ -226,8 +227,6 @@ fn steps_by_name(operations: [Operation]) -> Map<Text, NamedStep> {
 
   var named_steps = Map<Text, NamedStep>()
   for step, operation in operations {
-    invariant has_steps(named_steps, operations[..step])
-
     named: NamedStep = if named_steps.has(operation.name) { :several } else { :only(step) }
     named_steps[operation.name] = named
   }

@@ -89,8 +89,6 @@ proof fn part_adds_up(costing: Costing, position: Int, depth: Int) {
   }
 
   heading_a_section(own_line(costing, position, depth), components + operations)
-  prove lines_for(costing, position, depth)
-    == [own_line(costing, position, depth)] + (components + operations)
 }
 
 proof fn components_add_up(costing: Costing, position: Int, depth: Int, count: Int) {
@@ -173,18 +171,10 @@ proof fn only_use_takes_all(jobs: [Job], position: Int, at: Int) {
   draws = jobs[position].draws
   item = draws[at].item
   unused_is_not_drawn(draws.without(at), item)
-  unused_is_not_drawn_by(jobs.without(position), item)
 }
 
 proof fn unused_is_not_drawn(draws: [Draw], item: Int) {
   claim if uses_in(draws, item) == 0 { drawn(draws, item) == 0 }
-}
-
-proof fn unused_is_not_drawn_by(jobs: [Job], item: Int) {
-  claim use_count(jobs, item) >= 0
-  claim if use_count(jobs, item) == 0 { drawn_by(jobs, item) == 0 }
-
-  if jobs.size > 0 { unused_is_not_drawn_by(jobs[1..], item) }
 }
 
 proof fn sections_join(first: [Line], second: [Line], depth: Int) {
