@@ -3,12 +3,19 @@
 ## Open questions
 SPEC.md is silent on these. Each has the answer that the program gives today.
 
+- **Is a yield rounded at each operation, or once for the whole assembly?** At each, since part of a
+  good unit doesn't count. So any yield below 1 loses at least one unit, which can multiply a small
+  order's cost: 1 good unit through ten yields of 0.999 starts 11. Rounding once would start 2.
+- **How should a bill say "six to a sheet"?** It can't exactly, since a quantity has six decimal
+  places and is taken as written. At 0.166667 each, six units need 1.000002 sheets, and 2 are
+  bought. Writing 0.166666 buys 1. The alternative is to let a quantity be a fraction.
 - **Is an assembly that's used in several places made in one batch?** Yes. It's set up once, its
   yield is applied to the combined quantity, and its uses share the cost by quantity.
 - **What if the order needs fewer than the supplier's smallest break?** That break is taken as a
   minimum order. The minimum is bought, and this batch pays for all of it.
 - **Should it buy extra when the next break would make the whole purchase cheaper?** It doesn't.
-  SPEC.md gives a part the break for its combined quantity. So a larger order can cost less.
+  SPEC.md gives a part the break for its combined quantity. So a larger order can cost less: 123 of
+  the example's carts cost less in all than 122.
 - **What is overhead charged on?** Hours. Each work center has an overhead rate beside its labor
   rate, and both apply to setup time and to run time.
 
@@ -26,8 +33,6 @@ SPEC.md is silent on these. Each has the answer that the program gives today.
 ## Other rules
 - Nothing is in stock, and nothing left over has a value. The order pays for every whole unit that's
   bought or made, and scrap is neither reworked nor sold.
-- Part of a good unit doesn't count. Yields are applied one operation at a time, so 10 good units
-  through two yields of 0.9 take 14 and not 13.
 - A yield is taken as exact. Nothing is added for the chance of a bad run.
 - A unit that's scrapped at an operation has used that operation's full run time and components.
 - Money has two decimal places and one currency. Half a cent rounds up. Labor and overhead are each

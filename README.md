@@ -102,7 +102,8 @@ These are **proved** of every estimate:
 - It's worked out from the product and just the parts that go into it, with the components,
   quantities, operations, rates and prices that the bill gives them.
 - The number started at each operation delivers what's needed at the stated yields, and one fewer
-  wouldn't. Each unit that reaches an operation gets the components that are added there.
+  wouldn't, counting only the whole good units that leave each operation. Each unit that reaches an
+  operation gets the components that are added there.
 - Each part is made or bought for the sum of all its uses, rounded up to a whole number. More is
   bought only to meet the supplier's minimum, and the price is that of the highest break reached.
 - Each purchase, setup and run is charged to the nearest cent, with scrapped units paid for in full.
@@ -139,7 +140,9 @@ These are **only tested**:
 - The command's arguments, messages and exit codes.
 - That the limits are the numbers in NOTES.md, each from both sides, and which part a refusal for
   size names.
-- Very wide and very deep bills, and adding the library to another project as shown above.
+- That very large bills are costed quickly. The printed tables are only tested to 1,000 levels deep,
+  since every row is as wide as the deepest indent: 10,000 levels print 200 MB.
+- Adding the library to another project as shown above.
 
 Costs and quantities are also compared with a plain model on random bills, in case a claim is wrong.
 
