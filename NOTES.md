@@ -1,36 +1,40 @@
 # Notes
 
 ## Open questions
-SPEC.md is silent on these. Each has the answer that the program gives today.
-
-- **Is a yield rounded at each operation, or once for the whole assembly?** At each, since part of a
-  good unit doesn't count. So any yield below 1 loses at least one unit, which can multiply a small
-  order's cost: 1 good unit through ten yields of 0.999 starts 11. Rounding once would start 2.
-- **How should a bill say "six to a sheet"?** It can't exactly, since a quantity has six decimal
-  places and is taken as written. At 0.166667 each, six units need 1.000002 sheets, and 2 are
-  bought. Writing 0.166666 buys 1. The alternative is to let a quantity be a fraction.
-- **Is an assembly that's used in several places made in one batch?** Yes. It's set up once, its
-  yield is applied to the combined quantity, and its uses share the cost by quantity.
-- **What if the order needs fewer than the supplier's smallest break?** That break is taken as a
-  minimum order. The minimum is bought, and this batch pays for all of it.
-- **Should it buy extra when the next break would make the whole purchase cheaper?** It doesn't.
-  SPEC.md gives a part the break for its combined quantity. So a larger order can cost less: 123 of
-  the example's carts cost less in all than 122.
-- **What is overhead charged on?** Hours. Each work center has an overhead rate beside its labor
-  rate, and both apply to setup time and to run time.
+None.
 
 ## Rules that must always hold
-1. We never start too few. At the stated yields, the whole numbers started at every operation
-   deliver the order, and every assembly gets all the parts that it needs.
-2. We never start more than that takes.
+1. We never start too few. The whole number started at any operation, multiplied exactly by its
+   yield and those of all later operations in its assembly, is at least the good units needed. So
+   part of a good unit counts between the operations of one assembly. Between assemblies only whole
+   units count, and every assembly gets all the parts that it needs.
+2. We never start more than an operation's requirement (below), rounded up to a whole number. So no
+   operation starts more than it would if only whole good units left each one.
 3. A part is priced at the break for its combined quantity, wherever it's used.
 4. Every cent of material, labor and overhead reaches the product's cost, once, and under its own
-   heading. That includes setup, and what was spent on units that were scrapped.
+   heading. That includes setup, and what was spent on units that were scrapped. Every unit started
+   at an operation gets its components and its run time.
 5. The breakdown adds up. In each column, an assembly's line is the sum of the lines under it.
 6. An assembly that contains itself is never costed. It's refused, and the loop is shown.
 7. A bill that's unclear, or a number that's too large, is refused and never guessed at.
 
 ## Other rules
+The owner has settled these:
+- An assembly's combined quantity is rounded up to whole good units. Working back from the last
+  operation, each one's *requirement* is that of the next (for the last, the good units) divided by
+  its own yield, and rounded up to six decimal places. It starts its requirement rounded up to a
+  whole number, but it's the requirement that's carried back.
+- On an operation's line, Needed is the number started at the next operation, or the good units for
+  the last. It may equal Started although the yield is below 1.
+- A shared assembly is made in one batch. It's set up once, its yields are applied to the combined
+  quantity, and its uses share the cost by quantity.
+- The smallest break is a minimum order. The minimum is bought, and this batch pays for all of it.
+- Nothing extra is bought to reach a cheaper break. So a larger order can cost less in all.
+- Overhead is charged by the hour, at the work center's rate, on setup time and on run time.
+- A quantity has six decimal places and is taken as written. At 0.166667 of a sheet each, six units
+  buy 2 sheets, and at 0.166666 they buy 1.
+
+These were chosen where SPEC.md is silent:
 - Nothing is in stock, and nothing left over has a value. The order pays for every whole unit that's
   bought or made, and scrap is neither reworked nor sold.
 - A yield is taken as exact. Nothing is added for the chance of a bad run.
