@@ -77,18 +77,14 @@ fn Model.needed(self, name: Str) -> Int {
   millionths.ceil_div(million)
 }
 
-// Counts up until there are enough.
 fn Model.started(self, assembly: Assembly, step: Int) -> Int {
-  needed = @needed(assembly.name)
-  var started = needed
-  while survivors(started, assembly.operations[step..]) < needed { started += 1 }
-  started
-}
+  var millionths = @needed(assembly.name) * million
+  for operation in reverse assembly.operations[step..] {
+    millionths = millionths.mul_div(million, operation.yield.units, :ceiling)
+      else panic("a random bill's quantities are small")
+  }
 
-fn survivors(started: Int, operations: [Operation]) -> Int {
-  var left = started
-  for operation in operations { left = left * operation.yield.units / million }
-  left
+  millionths.ceil_div(million)
 }
 
 fn to_cents(numerator: i128, denominator: i128) -> Money {

@@ -9,6 +9,8 @@ import ./plans { Draw, Job }
 // at the next `depth`.
 pub data Line { depth: Size, name: Text, kind: LineKind, cost: Cost }
 
+// A run's `good` is the number started at the next operation, or the good units for the last. Both
+// counts are rounded up, so they may be equal although the yield is below 1.
 pub type LineKind =
   | assembly(needed: Quantity, started: Count)
   | shared_assembly(needed: Quantity)

@@ -24,7 +24,7 @@ pub spec fn drawn(draws: [Draw], item: Int) -> Int {
 
 pub spec fn drawn_by(jobs: [Job], item: Int) -> Int { jobs.sum(job => drawn(job.draws, item)) }
 
-// Whether `job` makes its demand, rounded up to whole units, with no more than that takes.
+// Whether `job` makes its demand, rounded up to whole units, and starts just what that requires.
 pub spec fn is_right_job(job: Job, item: Item) -> Bool {
   if job.flow.size != item.steps.size + 1 or job.draws.size != item.inputs.size { return false }
 
@@ -32,7 +32,7 @@ pub spec fn is_right_job(job: Job, item: Item) -> Bool {
   step_yields = item.steps.map(step => step.operation.yield)
   covers_demand = (good - 1) * 1_000_000 < job.demand.units <= good * 1_000_000
   starts_just_enough = every step in 0..item.steps.size {
-    yields.is_just_enough(job.flow[step], step_yields[step..], good)
+    job.flow[step] == yields.to_start(good, step_yields[step..])
   }
 
   supplies_every_unit = every index, input in item.inputs {
@@ -84,8 +84,6 @@ fn plan_job(item: Item, demand: Quantity) -> Job? {
   flow = try yields.flow(demand.to_int(:ceiling), item.yields())
   prove every job: Job {
     if job.demand == demand and is_right_job(job, item) { job.flow == flow }
-  } by {
-    one_right_flow(job.flow, flow, item.steps.map(step => step.operation.yield))
   }
 
   var draws = List<Draw>()
@@ -181,29 +179,9 @@ spec fn is_right_start(jobs: [Job], catalog: Catalog, quantity: Int) -> Bool {
   }
 }
 
-proof fn one_right_flow(flow: [Count], other: [Count], step_yields: [Yield]) {
-  require flow.size == step_yields.size + 1,
-    other.size == flow.size,
-    flow[step_yields.size] == other[step_yields.size]
-  require every step in 0..step_yields.size {
-    yields.is_just_enough(flow[step], step_yields[step..], flow[step_yields.size])
-      and yields.is_just_enough(other[step], step_yields[step..], flow[step_yields.size])
-  }
-
-  claim flow == other
-
-  steps = step_yields.size
-  prove every step in 0..steps { flow[step] == other[step] } by {
-    prove yields.delivered(flow[step], step_yields[step..]) >= flow[steps]
-    prove yields.delivered(other[step], step_yields[step..]) >= flow[steps]
-  }
-}
-
 proof fn one_right_job(job: Job, other: Job, item: Item) {
   require is_right_job(job, item), is_right_job(other, item), job.demand == other.demand
   claim job == other
-
-  one_right_flow(job.flow, other.flow, item.steps.map(step => step.operation.yield))
 }
 
 proof fn only_earlier_jobs_draw(jobs: [Job], catalog: Catalog, quantity: Int, at: Int) {
