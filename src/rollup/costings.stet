@@ -5,7 +5,7 @@ import ./batches {
 import ./bills { OrderQuantity }
 import ./catalogs { Catalog, is_all_needed }
 import ./costs { cents, Heading }
-import ./plans { Job, can_be_planned, is_right_plan }
+import ./plans { Job, can_be_planned, has_safe_starts, is_right_plan }
 import ./problems { Problem }
 
 // A job and a batch for each of the catalog's items, in the same order. Every Costing keeps rules 1
@@ -18,6 +18,9 @@ pub type Costing {
 } where jobs.size == catalog.items.size, batches.size == jobs.size
   // Just enough of each part is started or bought, for all of its uses together.
   claim is_right_plan(@jobs, @catalog, @quantity)
+  // What's started delivers the good units, and is never more than rounding at each step would
+  // take.
+  claim every at, job in @jobs { has_safe_starts(job, @catalog.items[at]) }
   // Each job is charged for what it buys and does, and for its share of each component.
   claim every at, batch in @batches {
     is_right_batch(batch, @catalog.items[at], @jobs[at])
@@ -48,6 +51,10 @@ pub fn Costing.of(take catalog: Catalog, quantity: OrderQuantity) -> Costing fai
   }
 
   jobs = plans.plan(catalog, quantity)
+  prove every at, job in jobs { has_safe_starts(job, catalog.items[at]) } by {
+    plans.right_job_is_safe(job, catalog.items[at])
+  }
+
   costed = roll_up(catalog, jobs)
   Costing { catalog, quantity, jobs, batches: costed }
 }

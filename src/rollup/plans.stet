@@ -43,6 +43,20 @@ pub spec fn is_right_job(job: Job, item: Item) -> Bool {
   covers_demand and starts_just_enough and supplies_every_unit
 }
 
+// Whether no step starts too few, or too many, judged by the yields alone and not by the rule that
+// works the numbers out.
+pub spec fn has_safe_starts(job: Job, item: Item) -> Bool {
+  opaque
+  if job.flow.size != item.steps.size + 1 { return false }
+
+  good = job.flow[item.steps.size]
+  step_yields = item.steps.map(step => step.operation.yield)
+  every step in 0..item.steps.size {
+    yields.is_enough(job.flow[step], step_yields[step..], good)
+      and yields.is_frugal(job.flow[step], step_yields[step..], good)
+  }
+}
+
 // How much of an item the order itself asks for, in millionths.
 pub spec fn ordered(item: Int, quantity: Int) -> Int {
   if item == 0 { quantity * 1_000_000 } else { 0 }
@@ -176,6 +190,20 @@ spec fn is_right_start(jobs: [Job], catalog: Catalog, quantity: Int) -> Bool {
   jobs.size <= catalog.items.size and every at, job in jobs {
     is_right_job(job, catalog.items[at])
       and job.demand.units == ordered(at, quantity) + drawn_by(jobs, at)
+  }
+}
+
+pub proof fn right_job_is_safe(job: Job, item: Item) {
+  require is_right_job(job, item)
+  claim has_safe_starts(job, item)
+
+  good = job.flow[item.steps.size]
+  step_yields = item.steps.map(step => step.operation.yield)
+  prove every step in 0..item.steps.size {
+    yields.is_enough(job.flow[step], step_yields[step..], good)
+      and yields.is_frugal(job.flow[step], step_yields[step..], good)
+  } by {
+    yields.start_is_enough_and_frugal(good, step_yields[step..])
   }
 }
 

@@ -16,6 +16,34 @@ pub spec fn to_start(good: Int, yields: [Yield]) -> Int {
   requirement(good, yields).ceil_div(1_000_000)
 }
 
+// Whether `started`, multiplied exactly by all of the yields, is at least `good`.
+pub spec fn is_enough(started: Int, yields: [Yield], good: Int) -> Bool {
+  started * product_of_units(yields) >= good * power_of_million(yields.size)
+}
+
+spec fn product_of_units(yields: [Yield]) -> Int {
+  claim result > 0
+
+  first = yields.first() else return 1
+  first.units * product_of_units(yields[1..])
+}
+
+spec fn power_of_million(exponent: Int) -> Int {
+  if exponent <= 0 { 1 } else { 1_000_000 * power_of_million(exponent - 1) }
+}
+
+// Whether `started` is no more than it would take if only whole good units left each operation.
+pub spec fn is_frugal(started: Int, yields: [Yield], good: Int) -> Bool {
+  every count: Int {
+    if whole_units_left(count, yields) >= good { started <= count }
+  }
+}
+
+spec fn whole_units_left(started: Int, yields: [Yield]) -> Int {
+  first = yields.first() else return started
+  whole_units_left((started * first.units).floor_div(1_000_000), yields[1..])
+}
+
 // Returns the units to start at each operation, followed by the `good` units that leave the last.
 // It returns none if they're too many to count.
 pub fn flow(good: Count, yields: [Yield]) -> List<Count>? {
@@ -43,10 +71,51 @@ pub fn flow(good: Count, yields: [Yield]) -> List<Count>? {
     invariant every later in step..yields.size { units[later] == to_start(good, yields[later..]) }
 
     required = divide_up(required * full_yield, yields[step].units)
+    prove divide_up(required, whole_unit) == to_start(good, yields[step..])
     units[step] = try Int.of(divide_up(required, whole_unit))
   }
 
   units
 }
 
-fn divide_up(amount: i128, divisor: Int) -> i128 { (amount + divisor - 1) / divisor }
+fn divide_up(amount: i128, divisor: Int) -> i128 {
+  require amount >= 0, divisor > 0
+
+  -(-amount).floor_div(divisor)
+}
+
+// The rule never leaves an order short, and never starts more than rounding at each operation does.
+pub proof fn start_is_enough_and_frugal(good: Int, yields: [Yield]) {
+  claim is_enough(to_start(good, yields), yields, good)
+  claim is_frugal(to_start(good, yields), yields, good)
+
+  requirement_is_enough(good, yields)
+  prove every count: Int {
+    if whole_units_left(count, yields) >= good { to_start(good, yields) <= count }
+  } by {
+    requirement_is_frugal(good, yields, count)
+  }
+}
+
+proof fn requirement_is_enough(good: Int, yields: [Yield]) {
+  decreases yields.size
+  claim is_enough(requirement(good, yields), yields, good * 1_000_000)
+
+  if yields.size > 0 {
+    rest = yields[1..]
+    requirement_is_enough(good, rest)
+    prove requirement(good, yields) * yields[0].units >= requirement(good, rest) * 1_000_000
+    prove requirement(good, yields) * yields[0].units * product_of_units(rest)
+      >= requirement(good, rest) * 1_000_000 * product_of_units(rest)
+  }
+}
+
+proof fn requirement_is_frugal(good: Int, yields: [Yield], count: Int) {
+  require whole_units_left(count, yields) >= good
+  decreases yields.size
+  claim requirement(good, yields) <= count * 1_000_000
+
+  if yields.size > 0 {
+    requirement_is_frugal(good, yields[1..], (count * yields[0].units).floor_div(1_000_000))
+  }
+}
