@@ -57,6 +57,11 @@ awk -v count=200000 'BEGIN {
 }' > long.json
 expect_quick_total "a component at each operation" 500,000.00
 
+# With these yields, each operation adds two millionths to the requirement, so they all start 2.
+sed 's/"run_minutes": 1/&, "yield": 0.999999/' long.json > lossy.json
+mv lossy.json long.json
+expect_quick_total "a yield at each operation" 1,000,000.00
+
 # Every list that a bill has is long here, and every kind of name is looked up as often. The top
 # takes one kit in many small uses. Each of the kit's operations adds a bolt, at its last break, and
 # an assembly with a part and a work center of its own, which all comes to 4.25.

@@ -1,6 +1,6 @@
 // Tries each limit in NOTES.md from both sides: the last order that fits gets the right answer, and
 // the next is refused. The numbers are written out, so that they can't follow a change in the code.
-import ./rollup { Bill, Cost, Minutes, Quantity, Rate, estimate }
+import ./rollup { Bill, Cost, Minutes, Operation, Quantity, Rate, estimate }
 import ./samples { assembly, bill, component, operation, part }
 
 test "an order can be as large as a combined quantity" {
@@ -32,6 +32,14 @@ test "more units can be started than a quantity could hold" {
   expect estimate(dust, "dust", 9_223_372).breakdown[0].kind
     == :assembly(9_223_372, 9_223_372_000_000_000_000)
   expect estimate(dust, "dust", 9_223_373) fails :too_large("dust")
+}
+
+test "a requirement keeps its six places up to the most units that can be started" {
+  operations: List<Operation> = [operation("sift", yield: 0.000001), operation("dry", yield: 0.9)]
+  dust = bill([], [assembly("dust", [], operations)])
+  expect estimate(dust, "dust", 8_301_034_833_169).breakdown[0].kind
+    == :assembly(8_301_034_833_169, 9_223_372_036_854_444_445)
+  expect estimate(dust, "dust", 8_301_034_833_170) fails :too_large("dust")
 }
 
 fn with_run(run: Minutes) -> Bill {
