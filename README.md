@@ -62,6 +62,10 @@ refer to each other by name. Numbers may have up to six decimal places.
 | a component | `part`, the `quantity` for each unit, and optionally the `operation` that adds it, which is otherwise the first |
 | an operation | `name`, `work_center`, `setup_minutes` for the batch (default 0), `run_minutes` for each unit started (default 0), and `yield`, the fraction that comes out good (default 1) |
 
+A quantity is taken as written. Write "six to a sheet" rounded down, as `0.166666`, which buys the
+right number of sheets for up to 250,000 units, counting those that are started and then scrapped.
+At `0.166667`, six units would buy two sheets.
+
 ## The library
 It's the folder src/rollup, and [rollup.stet](src/rollup/rollup.stet) lists all that it offers. It
 reads no files. From another project, with this one beside it as `costing`:

@@ -42,3 +42,19 @@ test "a bill can nest far deeper than the stack would allow" {
   found = estimate(bill([part("{depth}", 2)], chain), "0", 3)
   expect found.cost == Cost { material: 6 } and found.breakdown.last()?.depth == depth
 }
+
+fn sheets_bought(sheets_each: Quantity, panels: OrderQuantity) -> Count {
+  source = bill([part("sheet", 1)], [assembly("panel", [component("sheet", sheets_each)])])
+  estimate(source, "panel", panels).purchased_parts[0].purchase.quantity
+}
+
+// What's lost by rounding grows with the order, so the largest orders are the hardest.
+test "six to a sheet, rounded down, buys the right sheets for up to 250,000 units" {
+  panels = each(0, 249_988) + each(1..=12)
+  expect sheets_bought(0.166666, panels) == panels.ceil_div(6)
+}
+
+test "a quantity is taken as written" {
+  expect sheets_bought(0.166667, 6) == 2
+  expect sheets_bought(0.166666, 250_003) == 41_667  // Exact sixths would take one more.
+}
