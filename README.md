@@ -45,6 +45,13 @@ Each assembly's line is the sum of the lines one level under it. An assembly wit
 the wheel, is made in one batch: each use shows its share, and the batch is broken down once, below.
 Neither use of the bolt reaches 1,500, but together they earn that break.
 
+An assembly's combined quantity is rounded up to whole good units. Working back from those, each
+operation's *requirement* is the next one's divided by its own yield, and rounded up to six places.
+It starts its requirement rounded up to a whole number. So 3 good units through yields of 0.75 and
+then 0.8 require 3.75 at the second operation, which starts 4, and 5 at the first, which starts 5.
+An operation's Needed is the number started at the next, or the good units for the last, so it may
+equal Started although the yield is below 1.
+
 The bill may be `-` for standard input. The exit code is 1 if the bill or the order is refused, 2
 for a wrong command line or a file that can't be read, and 3 if output was lost. A loop is shown:
 
@@ -105,9 +112,11 @@ returns, for every bill and order. The claims are in [rollup.stet](src/rollup/ro
 These are **proved** of every estimate:
 - It's worked out from the product and just the parts that go into it, with the components,
   quantities, operations, rates and prices that the bill gives them.
-- The number started at each operation delivers what's needed at the stated yields, and one fewer
-  wouldn't, counting only the whole good units that leave each operation. Each unit that reaches an
-  operation gets the components that are added there.
+- The number started at each operation is its requirement, as described above, rounded up. Each unit
+  that's started at an operation gets its run time, and the components that are added there.
+- That's never too few. Multiplied exactly by the yields of that operation and all later ones in its
+  assembly, it's at least the good units needed.
+- It's never more than it would take if only whole good units left each operation.
 - Each part is made or bought for the sum of all its uses, rounded up to a whole number. More is
   bought only to meet the supplier's minimum, and the price is that of the highest break reached.
 - Each purchase, setup and run is charged to the nearest cent, with scrapped units paid for in full.
@@ -144,6 +153,7 @@ These are **only tested**:
 - The command's arguments, messages and exit codes.
 - That the limits are the numbers in NOTES.md, each from both sides, and which part a refusal for
   size names.
+- That 0.166666 buys the right number of sheets, for the smallest orders and the last up to 250,000.
 - That very large bills are costed quickly. The printed tables are only tested to 1,000 levels deep,
   since every row is as wide as the deepest indent: 10,000 levels print 200 MB.
 - Adding the library to another project as shown above.
