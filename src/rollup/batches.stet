@@ -231,7 +231,7 @@ fn issue_all(edit stocks: [Stock], draws: [Draw]) -> List<Cost> {
 
   var shares = List<Cost>()
   for done, draw in draws {
-    // Each stock has lost just the cost that's been charged, and the quantity that's been drawn.
+    // Each stock has lost just the cost that's been charged.
     invariant shares.size == done and every at, stock in stocks {
       every heading: Heading {
         charged(draws[..done], shares, at, heading) + cents(stock.worth, heading)
@@ -239,6 +239,7 @@ fn issue_all(edit stocks: [Stock], draws: [Draw]) -> List<Cost> {
       }
     }
 
+    // It has also lost just the quantity that's been drawn.
     invariant stocks.size == (old stocks).size and every at, stock in stocks {
       stock.left.units == (old stocks)[at].left.units - plans.drawn(draws[..done], at)
     }

@@ -230,6 +230,8 @@ proof fn one_right_plan(jobs: [Job], right: [Job], catalog: Catalog, quantity: I
     last = count - 1
     one_right_plan(jobs, right, catalog, quantity, last)
     only_earlier_jobs_draw(right, catalog, quantity, last)
+
+    // Both have the same demand here, so they have the same job.
     one_right_job(jobs[last], right[last], catalog.items[last])
   }
 }

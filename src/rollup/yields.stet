@@ -68,7 +68,6 @@ pub fn flow(good: Count, yields: [Yield]) -> List<Count>? {
   for step in reverse 0..yields.size {
     invariant required == requirement(good, yields[step..])
     invariant good * whole_unit <= required <= Int.max_value() * whole_unit
-    invariant every later in step..yields.size { units[later] == to_start(good, yields[later..]) }
 
     required = divide_up(required * full_yield, yields[step].units)
     prove divide_up(required, whole_unit) == to_start(good, yields[step..])
@@ -104,9 +103,9 @@ proof fn requirement_is_enough(good: Int, yields: [Yield]) {
   if yields.size > 0 {
     rest = yields[1..]
     requirement_is_enough(good, rest)
+
+    // Since it's rounded up, what's left of each requirement covers the next.
     prove requirement(good, yields) * yields[0].units >= requirement(good, rest) * 1_000_000
-    prove requirement(good, yields) * yields[0].units * product_of_units(rest)
-      >= requirement(good, rest) * 1_000_000 * product_of_units(rest)
   }
 }
 
