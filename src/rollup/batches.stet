@@ -6,7 +6,7 @@ import ./items { Item, Step }
 import ./plans { Draw, Job }
 import ./problems { Problem }
 import ./purchases { Purchase }
-import ./stocks { is_fair_share, Stock }
+import ./pools { is_fair_share, Pool }
 
 // What a job costs. It has `work` for each of the item's steps, and for each input, its share of
 // that part's batch. `cost` is the sum of it all.
@@ -195,67 +195,62 @@ spec fn charged_to(jobs: [Job], batches: [Batch], item: Int, heading: Heading) -
     + charged_to(jobs[1..], batches[1..], item, heading)
 }
 
-// Takes each draw out of its part's stock, and returns what each one costs.
-fn issue_all(edit stocks: [Stock], draws: [Draw]) -> List<Cost> {
-  proved require every draw in draws { draw.item < stocks.size }
-  proved require every at, stock in stocks { plans.drawn(draws, at) <= stock.left.units }
+// Takes each draw out of its part's pool, and returns what each one costs.
+fn issue_all(edit pools: [Pool], draws: [Draw]) -> List<Cost> {
+  proved require every draw in draws { draw.item < pools.size }
+  proved require every at, pool in pools { plans.drawn(draws, at) <= pool.left.units }
   claim result.size == draws.size
-  claim every at, stock in stocks {
-    before = (old stocks)[at]
-    stock.cost == before.cost
-      and stock.quantity == before.quantity
-      and stock.left.units == before.left.units - plans.drawn(draws, at)
+  claim every at, pool in pools {
+    before = (old pools)[at]
+    pool.cost == before.cost
+      and pool.quantity == before.quantity
+      and pool.left.units == before.left.units - plans.drawn(draws, at)
   }
 
   claim every at, draw in draws {
-    draw.item < stocks.size
-      and is_fair_share(
-        result[at],
-        stocks[draw.item].cost,
-        draw.quantity,
-        stocks[draw.item].quantity,
-      )
+    draw.item < pools.size
+      and is_fair_share(result[at], pools[draw.item].cost, draw.quantity, pools[draw.item].quantity)
   }
 
   claim every heading: Heading {
-    result.sum(share => cents(share, heading)) + in_stock(stocks, heading)
-      == in_stock(old stocks, heading)
+    result.sum(share => cents(share, heading)) + pooled(pools, heading)
+      == pooled(old pools, heading)
   }
 
-  claim every at, stock in stocks {
+  claim every at, pool in pools {
     every heading: Heading {
-      charged(draws, result, at, heading) + cents(stock.worth, heading)
-        == cents((old stocks)[at].worth, heading)
+      charged(draws, result, at, heading) + cents(pool.worth, heading)
+        == cents((old pools)[at].worth, heading)
     }
   }
 
   var shares = List<Cost>()
   for done, draw in draws {
-    // Each stock has lost just the cost that's been charged.
-    invariant shares.size == done and every at, stock in stocks {
+    // Each pool has lost just the cost that's been charged.
+    invariant shares.size == done and every at, pool in pools {
       every heading: Heading {
-        charged(draws[..done], shares, at, heading) + cents(stock.worth, heading)
-          == cents((old stocks)[at].worth, heading)
+        charged(draws[..done], shares, at, heading) + cents(pool.worth, heading)
+          == cents((old pools)[at].worth, heading)
       }
     }
 
     // It has also lost just the quantity that's been drawn.
-    invariant stocks.size == (old stocks).size and every at, stock in stocks {
-      stock.left.units == (old stocks)[at].left.units - plans.drawn(draws[..done], at)
+    invariant pools.size == (old pools).size and every at, pool in pools {
+      pool.left.units == (old pools)[at].left.units - plans.drawn(draws[..done], at)
     }
 
-    shares.push(stocks[draw.item].issue(draw.quantity))
+    shares.push(pools[draw.item].issue(draw.quantity))
   }
 
   shares
 }
 
-spec fn in_stock(stocks: [Stock], heading: Heading) -> Int {
-  stocks.sum(stock => cents(stock.worth, heading))
+spec fn pooled(pools: [Pool], heading: Heading) -> Int {
+  pools.sum(pool => cents(pool.worth, heading))
 }
 
-spec fn all_in_stock(stocks: [Stock]) -> Int {
-  in_stock(stocks, :material) + in_stock(stocks, :labor) + in_stock(stocks, :overhead)
+spec fn all_pooled(pools: [Pool]) -> Int {
+  pooled(pools, :material) + pooled(pools, :labor) + pooled(pools, :overhead)
 }
 
 // Whether each of the job's draws is charged its share, by quantity, of the batch that it comes
@@ -310,11 +305,11 @@ pub fn roll_up(catalog: Catalog, jobs: [Job]) -> List<Batch> fails Problem {
   claim if succeeds { all_cents(result[0].cost) == total_outlay(catalog, jobs, 0) }
 
   var batches = List.filled(jobs.size, Batch {})
-  var stocks = jobs.map(job => Stock.new(Cost {}, job.demand))
+  var pools = jobs.map(job => Pool.new(Cost {}, job.demand))
 
-  // An assembly's components come after it, so they're in stock when its turn comes.
+  // An assembly's components come after it, so their pools are full when its turn comes.
   for position, job in reverse jobs {
-    invariant batches.size == jobs.size and stocks.size == jobs.size
+    invariant batches.size == jobs.size and pools.size == jobs.size
     invariant every at in 0..position { batches[at] == Batch {} }
     invariant every at in position..jobs.size {
       is_right_batch(batches[at], catalog.items[at], jobs[at])
@@ -324,49 +319,49 @@ pub fn roll_up(catalog: Catalog, jobs: [Job]) -> List<Batch> fails Problem {
       pays_fair_shares(batches[at], jobs[at], batches, jobs)
     }
 
-    invariant every at, stock in stocks {
-      stock.cost == batches[at].cost
-        and stock.quantity == jobs[at].demand
-        and stock.left.units == stock.quantity.units - plans.drawn_by(jobs[position..], at)
+    invariant every at, pool in pools {
+      pool.cost == batches[at].cost
+        and pool.quantity == jobs[at].demand
+        and pool.left.units == pool.quantity.units - plans.drawn_by(jobs[position..], at)
     }
 
     invariant every heading: Heading {
-      in_stock(stocks, heading) == batches.sum(batch => spent(batch, heading))
+      pooled(pools, heading) == batches.sum(batch => spent(batch, heading))
     }
 
-    invariant every at, stock in stocks {
+    invariant every at, pool in pools {
       every heading: Heading {
-        charged_to(jobs[position..], batches[position..], at, heading) + cents(stock.worth, heading)
-          == cents(stock.cost, heading)
+        charged_to(jobs[position..], batches[position..], at, heading) + cents(pool.worth, heading)
+          == cents(pool.cost, heading)
       }
     }
 
-    invariant all_in_stock(stocks) == total_outlay(catalog, jobs, position)
+    invariant all_pooled(pools) == total_outlay(catalog, jobs, position)
     invariant every at in position..jobs.size {
       not has_too_long_a_run(catalog.items[at], jobs[at])
     }
 
     item = catalog.items[position]
-    prove every at, stock in stocks { plans.drawn(job.draws, at) <= stock.left.units } by {
+    prove every at, pool in pools { plans.drawn(job.draws, at) <= pool.left.units } by {
       later_draws_are_covered(jobs, position, at)
     }
 
-    shares = issue_all(edit stocks, job.draws)
+    shares = issue_all(edit pools, job.draws)
     proof sum_by_headings(shares)
     proof outlay_adds_up(catalog, jobs, position)
-    prove all_in_stock(stocks) >= 0
-    prove shares.sum(share => all_cents(share)) + all_in_stock(stocks)
+    prove all_pooled(pools) >= 0
+    prove shares.sum(share => all_cents(share)) + all_pooled(pools)
       == total_outlay(catalog, jobs, position + 1)
     batch = cost_job(item, job, shares) else fail :too_large(item.name)
-    stocks[position] = Stock.new(batch.cost, job.demand)
+    pools[position] = Pool.new(batch.cost, job.demand)
     batches[position] = batch
   }
 
   // Nothing draws on the product, and everything else is used up.
   prove plans.drawn_by(jobs, 0) == 0 by { nothing_draws_on_product(jobs) }
-  prove every at in 1..stocks.size { stocks[at].left == 0 }
-  prove every heading: Heading { in_stock(stocks, heading) == cents(stocks[0].cost, heading) } by {
-    only_first_is_left(stocks, heading)
+  prove every at in 1..pools.size { pools[at].left == 0 }
+  prove every heading: Heading { pooled(pools, heading) == cents(pools[0].cost, heading) } by {
+    only_first_is_left(pools, heading)
   }
 
   batches
@@ -388,10 +383,10 @@ proof fn later_draws_are_covered(jobs: [Job], position: Int, item: Int) {
   prove plans.drawn_by(jobs[..position], item) >= 0
 }
 
-proof fn only_first_is_left(stocks: [Stock], heading: Heading) {
-  require stocks.size > 0, stocks[0].left == stocks[0].quantity
-  require every at in 1..stocks.size { stocks[at].left == 0 }
-  claim in_stock(stocks, heading) == cents(stocks[0].cost, heading)
+proof fn only_first_is_left(pools: [Pool], heading: Heading) {
+  require pools.size > 0, pools[0].left == pools[0].quantity
+  require every at in 1..pools.size { pools[at].left == 0 }
+  claim pooled(pools, heading) == cents(pools[0].cost, heading)
 }
 
 proof fn sum_by_headings(shares: [Cost]) {

@@ -4,7 +4,7 @@ import ./costs { cents, Cost, Heading, Money }
 
 // A batch of `quantity` that cost `cost`. What's `left` of it is still `worth` its part of that,
 // rounded down. A use pays the fall in worth, so rounding errors never build up.
-pub type Stock {
+pub type Pool {
   pub readonly cost: Cost,
   pub readonly quantity: Quantity,
   pub readonly left: Quantity,
@@ -14,10 +14,10 @@ pub type Stock {
     cents(@worth, heading) == cents(@cost, heading) * @left.units / @quantity.units
   }
 
-pub fn Stock.new(cost: Cost, quantity: Quantity) -> Stock {
+pub fn Pool.new(cost: Cost, quantity: Quantity) -> Pool {
   require quantity > 0
 
-  Stock { cost, quantity, left: quantity, worth: cost }
+  Pool { cost, quantity, left: quantity, worth: cost }
 }
 
 // Whether each heading of `share` is less than a cent from `part / whole` of that of `cost`.
@@ -29,7 +29,7 @@ pub spec fn is_fair_share(share: Cost, cost: Cost, part: Quantity, whole: Quanti
 }
 
 // Takes out `wanted`, and returns its share of the cost.
-pub fn Stock.issue(edit self, wanted: Quantity) -> Cost {
+pub fn Pool.issue(edit self, wanted: Quantity) -> Cost {
   require wanted <= @left
   claim @left == old @left - wanted and @cost == old @cost and @quantity == old @quantity
   claim is_fair_share(result, @cost, wanted, @quantity)
