@@ -1,5 +1,5 @@
-// What a manufacturer supplies: the parts, how each assembly is made, and what things cost. Parts
-// and work centers refer to each other by name.
+// What a manufacturer supplies: the parts, how each assembly is made, what things cost, and what's
+// in stock. Entries refer to each other by name.
 import json { Json }
 
 pub type Name = Text where not it.is_blank(), "can't be blank"
@@ -24,6 +24,7 @@ pub data Bill {
   work_centers: List<WorkCenter> = [],
   purchased: List<PurchasedPart> = [],
   assemblies: List<Assembly> = [],
+  stock: List<Lot> = [],
 }
 
 pub Bill is Json
@@ -55,6 +56,11 @@ pub data Operation {
   run_minutes: Minutes = 0,
   yield: Yield = 1,
 }
+
+// `quantity` of `part` that's on the shelf, and what one unit of it cost. A part's lots are used in
+// the order that they're listed.
+pub data Lot { part: Name, quantity: Quantity, material: Rate, labor: Rate = 0, overhead: Rate = 0 }
+  where quantity > 0, "needs a quantity above 0"
 
 // Reads a bill from JSON. An unknown field is refused, since a misspelled "yield" would otherwise
 // make the batch look cheaper than it is.

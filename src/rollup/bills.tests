@@ -17,6 +17,13 @@ fn with_prices(prices: Str) -> Text {
   `{"purchased": [{"name": "bolt", "prices": ` + prices + "}]}"
 }
 
+fn with_lot(fields: Str) -> Text { `{"stock": [{"part": "leg", ` + fields + "}]}" }
+
+test "a lot has six places, and no labor or overhead unless the bill says so" {
+  expect Bill.from_json(with_lot(`"quantity": 0.000001, "material": 2.000005`)).stock
+    == [Lot { part: "leg", quantity: 0.000001, material: 2.000005, labor: 0, overhead: 0 }]
+}
+
 test "an operation takes no time and loses nothing unless the bill says so" {
   bill = Bill.from_json(with_operation(`"run_minutes": 1.5`))
   expect bill.assemblies[0].operations
@@ -53,6 +60,12 @@ test "a value that makes no sense is refused where it stands" {
     (with_prices(`[{"from": 1, "price": -0.01}]`), "purchased[0].prices[0].price"),
     (with_prices(`[{"from": 1, "price": 0.0000001}]`), "purchased[0].prices[0].price"),
     (with_prices(`[{"from": 1.5, "price": 1}]`), "purchased[0].prices[0].from"),
+    (with_lot(`"quantity": 0, "material": 1`), "stock[0]"),
+    (with_lot(`"quantity": -1, "material": 1`), "stock[0].quantity"),
+    (with_lot(`"quantity": 1, "material": -1`), "stock[0].material"),
+    (with_lot(`"quantity": 1, "material": 0.0000001`), "stock[0].material"),
+    (with_lot(`"quantity": 1, "material": 1, "labor": -1`), "stock[0].labor"),
+    (with_lot(`"quantity": 1, "material": 1, "overhead": -1`), "stock[0].overhead"),
   )
 
   expect verdict(source).starts_with("\"{path}\": ")
@@ -82,6 +95,8 @@ test "a rate, a price or a quantity that's left out isn't guessed at" {
     (with_prices(`[{"from": 1}]`), "purchased[0].prices[0].price"),
     (with_prices(`[{"price": 1}]`), "purchased[0].prices[0].from"),
     (with_component(`"part": "bolt"`), "assemblies[0].components[0].quantity"),
+    (with_lot(`"material": 1`), "stock[0].quantity"),
+    (with_lot(`"quantity": 1`), "stock[0].material"),
   )
 
   expect verdict(source) == "\"{path}\": is needed"

@@ -54,6 +54,7 @@ spec fn is_renumbered(item: Item, original: Item, order: [u32]) -> Bool {
   item.name == original.name
     and item.prices == original.prices
     and item.steps == original.steps
+    and item.lots == original.lots
     and item.inputs.size == original.inputs.size
     and every at, input in item.inputs {
       input.item < order.size
@@ -92,6 +93,7 @@ fn with_positions(original: Item, positions: [Size]) -> Item {
   claim result.name == original.name
     and result.prices == original.prices
     and result.steps == original.steps
+    and result.lots == original.lots
   claim result.inputs.size == original.inputs.size and every at, input in original.inputs {
     input.item < positions.size
       and result.inputs[at] == Input { ..input, item: positions[input.item] }

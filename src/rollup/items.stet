@@ -1,15 +1,22 @@
 // Looks up every name in a bill, and refuses a bill whose meaning is unclear.
 import ./bills {
-  Assembly, Bill, Component, Name, Operation, PriceBreaks, PurchasedPart, Quantity, WorkCenter,
+  Assembly, Bill, Component, Lot, Name, Operation, PriceBreaks, PurchasedPart, Quantity, WorkCenter,
   Yield,
 }
 import ./mistakes {
-  assembly_has_mistake, breaks_from, has_distinct_breaks, has_mistake, is_clear, part_names,
+  assembly_has_mistake, breaks_from, has_distinct_breaks, has_mistake, is_clear, lot_has_mistake,
+  part_names,
 }
 import ./problems { Problem }
 
 // A part of either kind. A purchased part has prices, and an assembly has steps and inputs.
-pub data Item { name: Name, prices: PriceBreaks?, steps: List<Step>, inputs: List<Input> }
+pub data Item {
+  name: Name,
+  prices: PriceBreaks?,
+  steps: List<Step>,
+  inputs: List<Input>,
+  lots: List<Lot>,
+}
   where prices is none or (steps.is_empty() and inputs.is_empty()),
     every input in inputs { input.step <= steps.size }
 
@@ -24,15 +31,18 @@ pub fn Item.yields(self) -> List<Yield> { @steps.map(step => step.operation.yiel
 // Whether `item` is one of the bill's parts, with nothing added, dropped or changed. `names` says
 // which part is at each position.
 pub spec fn is_item_of(item: Item, bill: Bill, names: [Name]) -> Bool {
-  (any part in bill.purchased { is_purchased_item(item, part) })
+  (any part in bill.purchased { is_purchased_item(item, part, bill) })
     or any assembly in bill.assemblies { is_assembly_item(item, assembly, bill, names) }
 }
 
-pub spec fn is_purchased_item(item: Item, part: PurchasedPart) -> Bool {
+spec fn lots_of(name: Str, stock: [Lot]) -> [Lot] { stock.filter(lot => lot.part == name) }
+
+pub spec fn is_purchased_item(item: Item, part: PurchasedPart, bill: Bill) -> Bool {
   item.name == part.name
     and item.prices == part.prices
     and item.steps.is_empty()
     and item.inputs.is_empty()
+    and item.lots == lots_of(part.name, bill.stock)
 }
 
 pub spec fn is_assembly_item(item: Item, assembly: Assembly, bill: Bill, names: [Name]) -> Bool {
@@ -52,7 +62,11 @@ pub spec fn is_assembly_item(item: Item, assembly: Assembly, bill: Bill, names: 
       and is_added_at(components[at], operations, input.step)
   }
 
-  item.name == name and item.prices is none and has_its_operations and has_its_components
+  item.name == name
+    and item.prices is none
+    and has_its_operations
+    and has_its_components
+    and item.lots == lots_of(name, bill.stock)
 }
 
 spec fn is_added_at(component: Component, operations: [Operation], step: Size) -> Bool {
@@ -64,7 +78,7 @@ spec fn is_added_at(component: Component, operations: [Operation], step: Size) -
 pub spec fn are_items_of(items: [Item], bill: Bill) -> Bool {
   items.size == bill.purchased.size + bill.assemblies.size
     and items.all_distinct(item => item.name)
-    and (every at, part in bill.purchased { is_purchased_item(items[at], part) })
+    and (every at, part in bill.purchased { is_purchased_item(items[at], part, bill) })
     and every at, assembly in bill.assemblies {
       is_assembly_item(items[bill.purchased.size + at], assembly, bill, part_names(bill))
     }
@@ -76,12 +90,13 @@ pub fn resolve(bill: Bill) -> List<Item> fails Problem {
 
   centers = centers_by_name(bill)
   positions = positions_by_name(bill)
+  stock = lots_by_part(bill, positions)
   var items = List<Item>()
   for done, part in bill.purchased {
-    invariant every at in 0..done { is_purchased_item(items[at], bill.purchased[at]) }
+    invariant every at in 0..done { is_purchased_item(items[at], bill.purchased[at], bill) }
     invariant every at in 0..done { has_distinct_breaks(bill.purchased[at].prices) }
 
-    items.push(purchased_item(part))
+    items.push(purchased_item(part, stock, proof_only(bill)))
   }
 
   for done, assembly in bill.assemblies {
@@ -92,7 +107,7 @@ pub fn resolve(bill: Bill) -> List<Item> fails Problem {
       every problem: Problem { not assembly_has_mistake(bill.assemblies[at], bill, problem) }
     }
 
-    items.push(assembly_item(assembly, positions, centers, proof_only(bill)))
+    items.push(assembly_item(assembly, positions, centers, stock, proof_only(bill)))
   }
 
   items
@@ -151,9 +166,39 @@ fn positions_by_name(bill: Bill) -> Map<Text, Size> fails Problem {
   positions
 }
 
-fn purchased_item(part: PurchasedPart) -> Item fails Problem {
+spec fn has_lots(stock: Map<Text, List<Lot>>, listed: [Lot]) -> Bool {
+  every name: Text { (stock.get(name) else []) == lots_of(name, listed) }
+}
+
+fn lots_by_part(bill: Bill, positions: Map<Text, Size>) -> Map<Text, List<Lot>> fails Problem {
+  proved require has_positions(positions, part_names(bill))
+  claim if fails problem { has_mistake(bill, problem) }
+  claim if succeeds { has_lots(result, bill.stock) }
   claim if succeeds {
-    is_purchased_item(result, part) and has_distinct_breaks(part.prices)
+    every lot in bill.stock {
+      every problem: Problem { not lot_has_mistake(lot, bill, problem) }
+    }
+  }
+
+  var stock = Map<Text, List<Lot>>()
+  for lot in bill.stock {
+    position = positions.get(lot.part) else fail :unknown_stocked_part(lot.part)
+    is_purchased = position < bill.purchased.size
+    if is_purchased and (lot.labor > 0 or lot.overhead > 0) {
+      fail :purchased_lot_with_work(lot.part)
+    }
+
+    stock.get_or_insert(lot.part, []).push(lot)
+  }
+
+  stock
+}
+
+fn purchased_item(part: PurchasedPart, stock: Map<Text, List<Lot>>, bill: ProofOnly<Bill>) -> Item
+    fails Problem {
+  proved require has_lots(stock, bill.stock)
+  claim if succeeds {
+    is_purchased_item(result, part, bill) and has_distinct_breaks(part.prices)
   }
 
   claim if fails problem {
@@ -172,16 +217,24 @@ fn purchased_item(part: PurchasedPart) -> Item fails Problem {
     quantities.add(offer.from)
   }
 
-  Item { name: part.name, prices: part.prices, steps: [], inputs: [] }
+  Item {
+    name: part.name,
+    prices: part.prices,
+    steps: [],
+    inputs: [],
+    lots: stock.get(part.name) else [],
+  }
 }
 
 fn assembly_item(
   assembly: Assembly,
   positions: Map<Text, Size>,
   centers: Map<Text, WorkCenter>,
+  stock: Map<Text, List<Lot>>,
   bill: ProofOnly<Bill>,
 ) -> Item fails Problem {
   proved require has_positions(positions, part_names(bill)), has_centers(centers, bill.work_centers)
+  proved require has_lots(stock, bill.stock)
   claim if fails problem { assembly_has_mistake(assembly, bill, problem) }
   claim if succeeds { is_assembly_item(result, assembly, bill, part_names(bill)) }
   claim if succeeds {
@@ -205,7 +258,7 @@ fn assembly_item(
     Input { item, quantity: component.quantity, step: entry_step(name, component, named_steps) }
   })
 
-  Item { name, prices: none, steps, inputs }
+  Item { name, prices: none, steps, inputs, lots: stock.get(name) else [] }
 }
 
 // The step that has a name, if only one does.

@@ -54,3 +54,22 @@ test "operations may share a name until a component is added at it" {
 test "an empty assembly is refused" {
   expect refusal(bill([], [assembly("stool", [])])) == `"stool" has no components and no operations`
 }
+
+test "each part gets its own lots, in the order listed" {
+  stock = [samples.lot("rod", 5, 2), samples.lot("leg", 1, 3, 4, 5), samples.lot("rod", 2, 1)]
+  items =
+    resolve(bill([part("rod", 1), part("pin", 1)], [assembly("leg", [component("rod")])], stock))
+  expect items.map(item => item.lots) == [[stock[0], stock[2]], [], [stock[1]]]
+}
+
+test "a lot of a part that isn't defined is refused" {
+  expect refusal(bill([part("tire", 6)], [], [samples.lot("tyre", 20, 6)]))
+    == `the stock has the part "tyre", which isn't in the bill`
+}
+
+test "a purchased part's lot can't have labor or overhead" {
+  worked =
+    each(samples.lot("tube", 20, 13, labor: 0.5), samples.lot("tube", 20, 13, overhead: 0.000001))
+  expect refusal(bill([part("tube", 14)], [], [samples.lot("tube", 1, 13), worked]))
+    == `"tube" is purchased, so its stock can't have labor or overhead`
+}

@@ -1,6 +1,6 @@
 // Says, in the bill's own names, what each refusal means. Only claims use this: a bill is refused
 // for a mistake only if it has that mistake, and is accepted only if it has none.
-import ./bills { Assembly, Bill, Name, PriceBreak }
+import ./bills { Assembly, Bill, Lot, Name, PriceBreak }
 import ./problems { Problem }
 
 pub spec fn part_names(bill: Bill) -> [Name] {
@@ -14,6 +14,9 @@ pub spec fn has_mistake(bill: Bill, problem: Problem) -> Bool {
     :duplicate_work_center(name) => bill.work_centers.count(center => center.name == name) > 1
     :duplicate_price_break(name, from) => any part in bill.purchased {
       part.name == name and breaks_from(part.prices, from) > 1
+    }
+    :unknown_stocked_part(_) | :purchased_lot_with_work(_) => any lot in bill.stock {
+      lot_has_mistake(lot, bill, problem)
     }
     :contains_itself(names) => is_loop(names, bill)
     else => any assembly in bill.assemblies { assembly_has_mistake(assembly, bill, problem) }
@@ -49,6 +52,17 @@ pub spec fn assembly_has_mistake(assembly: Assembly, bill: Bill, problem: Proble
     :ambiguous_operation(named, entry) => named == name
       and components.any(component => component.operation is some(at) and at == entry)
       and operations.count(operation => operation.name == entry) > 1
+    else => false
+  }
+}
+
+pub spec fn lot_has_mistake(lot: Lot, bill: Bill, problem: Problem) -> Bool {
+  match problem {
+    :unknown_stocked_part(name) =>
+      name == lot.part and not part_names(bill).any(defined => defined == name)
+    :purchased_lot_with_work(name) => name == lot.part
+      and bill.purchased.any(part => part.name == name)
+      and (lot.labor > 0 or lot.overhead > 0)
     else => false
   }
 }

@@ -10,6 +10,8 @@ pub type Problem =
   | unknown_work_center(assembly: Text, work_center: Text)
   | unknown_operation(assembly: Text, operation: Text)
   | ambiguous_operation(assembly: Text, operation: Text)
+  | unknown_stocked_part(part: Text)
+  | purchased_lot_with_work(part: Text)      // It has labor or overhead.
   | contains_itself(assemblies: List<Text>)  // Each contains the next, and the last is the first.
   | unknown_product(product: Text)
   | too_large(part: Text)
@@ -28,6 +30,9 @@ pub Problem is Shown {
       :unknown_operation(assembly, operation) =>
         "\"{assembly}\" adds a component at \"{operation}\", but has no such operation"
       :ambiguous_operation(assembly, operation) => "\"{assembly}\" adds a component at \"{operation}\", but has several operations of that name"
+      :unknown_stocked_part(part) => "the stock has the part \"{part}\", which isn't in the bill"
+      :purchased_lot_with_work(part) =>
+        "\"{part}\" is purchased, so its stock can't have labor or overhead"
       :contains_itself(assemblies) => {
         path = assemblies.map(name => "\"{name}\"").join(" -> ")
         "an assembly contains itself: {path}"

@@ -56,6 +56,7 @@ pub type PriceBreaks = bills.PriceBreaks
 pub type Assembly = bills.Assembly
 pub type Component = bills.Component
 pub type Operation = bills.Operation
+pub type Lot = bills.Lot
 pub type Name = bills.Name
 pub type Count = bills.Count
 pub type Quantity = bills.Quantity
