@@ -1,5 +1,5 @@
 // Money, kept apart as material, labor and overhead, and what work at a work center costs.
-import ./bills { Minutes, WorkCenter }
+import ./bills { Minutes, Quantity, Rate, WorkCenter }
 
 pub type Money = Decimal(2) where it >= 0
 
@@ -13,7 +13,7 @@ pub fn Cost.total(self) -> Money {
 }
 
 // Returns none if the total is too large to hold.
-fn Cost.of(material: Money, labor: Money, overhead: Money) -> Cost? {
+internal fn Cost.of(material: Money, labor: Money, overhead: Money) -> Cost? {
   _ = try material.checked_add(labor)?.checked_add(overhead)
   Cost { material, labor, overhead }
 }
@@ -101,4 +101,19 @@ pub fn of_work(minutes: Minutes, center: WorkCenter) -> Cost? {
   overhead =
     try minutes.units.mul_div(center.overhead_rate.units, minute_rate_units_per_cent, :half_up)
   Cost.of(0, Money.units(labor), Money.units(overhead))
+}
+
+// Quantities are in millionths too.
+const quantity_rate_units_per_cent = 10_000_000_000
+
+// Returns what `quantity` costs at `rate` for each unit, or none if that's too large to hold.
+pub fn of_quantity(quantity: Quantity, rate: Rate) -> Money? {
+  spec exact = nearest_cents(quantity.units * rate.units, 1_000_000 * 1_000_000)
+
+  claim if result is some(amount) { amount.units == exact } else { exact > most_cents }
+  claim if result is some(amount) {
+    is_nearest_cent(amount, quantity.units * rate.units, 1_000_000 * 1_000_000)
+  }
+
+  Money.units(try quantity.units.mul_div(rate.units, quantity_rate_units_per_cent, :half_up))
 }
