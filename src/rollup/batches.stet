@@ -3,14 +3,16 @@ import ./bills { Count, Minutes }
 import ./catalogs { Catalog }
 import ./costs { all_cents, cents, cents_of_work, Cost, Heading, most_cents }
 import ./items { Item, Step }
-import ./plans { Draw, Job }
+import ./lots
+import ./plans { Draw, Job, short_by }
 import ./problems { Problem }
 import ./purchases { Purchase }
 import ./pools { is_fair_share, Pool }
 
-// What a job costs. It has `work` for each of the item's steps, and for each input, its share of
-// that part's batch. `cost` is the sum of it all.
+// What a job costs. If any is made, it has `work` for each of the item's steps, and for each input,
+// its share of that part's batch. `cost` is the sum of it all.
 pub data Batch {
+  value_taken: Cost = Cost {},
   purchase: Purchase? = none,
   work: List<Work> = [],
   shares: List<Cost> = [],
@@ -19,9 +21,9 @@ pub data Batch {
 
 pub data Work { setup: Cost, run: Cost }
 
-// What's paid out for the job itself, leaving out its components.
+// What's charged for the job itself, leaving out its components.
 pub spec fn spent(batch: Batch, heading: Heading) -> Int {
-  paid(batch.purchase, batch.work, heading)
+  paid(batch.purchase, batch.work, heading) + cents(batch.value_taken, heading)
 }
 
 spec fn paid(purchase: Purchase?, work: [Work], heading: Heading) -> Int {
@@ -34,24 +36,34 @@ pub spec fn is_right_work(work: Work, step: Step, started: Int) -> Bool {
     and costs.is_cost_of_work(work.run, step.operation.run_minutes.units * started, step.center)
 }
 
-// Whether `batch` buys and does just what `job` calls for, and its cost is the sum of its parts.
-pub spec fn is_right_batch(batch: Batch, item: Item, job: Job) -> Bool {
-  if batch.work.size != item.steps.size or job.flow.size != item.steps.size + 1 { return false }
+// With no shortfall, there isn't even a setup.
+spec fn steps_done(item: Item, job: Job) -> Int {
+  if short_by(job) > 0 { item.steps.size } else { 0 }
+}
 
+// Whether `batch` takes, buys and does just what `job` calls for, and its cost is the sum of its
+// parts.
+pub spec fn is_right_batch(batch: Batch, item: Item, job: Job) -> Bool {
+  if batch.work.size != steps_done(item, job) or job.flow.size != item.steps.size + 1 {
+    return false
+  }
+
+  takes_right = lots.is_value_of(batch.value_taken, item.lots, job.taken.units)
   buys_right = match (item.prices, batch.purchase) {
     (some(prices), some(purchase)) =>
-      purchases.is_right_purchase(purchase, prices, job.flow[item.steps.size])
+      short_by(job) > 0 and purchases.is_right_purchase(purchase, prices, job.flow[item.steps.size])
+    (some(_), none) => short_by(job) == 0
     (none, none) => true
     else => false
   }
 
-  works_right = every at, step in item.steps { is_right_work(batch.work[at], step, job.flow[at]) }
+  works_right = every at, work in batch.work { is_right_work(work, item.steps[at], job.flow[at]) }
   adds_up = every heading: Heading {
     cents(batch.cost, heading)
       == spent(batch, heading) + batch.shares.sum(share => cents(share, heading))
   }
 
-  buys_right and works_right and adds_up
+  takes_right and buys_right and works_right and adds_up
 }
 
 // What a step's setup and run come to, in cents, however much that is.
@@ -62,18 +74,21 @@ spec fn step_outlay(step: Step, started: Int) -> Int {
     + cents_of_work(step.operation.run_minutes.units * started, step.center)
 }
 
-// The same for a job's purchase and all of its steps.
+// The same for a job's stock, its purchase and all of its steps.
 spec fn outlay(item: Item, job: Job) -> Int {
   claim result >= 0
 
   if job.flow.size != item.steps.size + 1 { return 0 }
-  purchase_outlay(item, job) + work_outlay(item, job, item.steps.size)
+  lots.cents_to_take(item.lots, job.taken.units)
+    + purchase_outlay(item, job)
+    + work_outlay(item, job, steps_done(item, job))
 }
 
 spec fn purchase_outlay(item: Item, job: Job) -> Int {
   claim result >= 0
 
   prices = item.prices else return 0
+  if short_by(job) == 0 { return 0 }
   purchases.cents_to_buy(prices, job.flow[job.flow.size - 1])
 }
 
@@ -93,7 +108,7 @@ pub spec fn total_outlay(catalog: Catalog, jobs: [Job], from: Int) -> Int {
 }
 
 spec fn has_too_long_a_run(item: Item, job: Job) -> Bool {
-  any at, step in item.steps {
+  short_by(job) > 0 and any at, step in item.steps {
     at < job.flow.size and step.operation.run_minutes.units * job.flow[at] > Int.max_value()
   }
 }
@@ -127,7 +142,7 @@ fn cost_step(step: Step, started: Count) -> Work? {
 
 // Returns none if the cost is too large to hold.
 fn cost_job(item: Item, job: Job, take shares: List<Cost>) -> Batch? {
-  require job.flow.size == item.steps.size + 1
+  require job.flow.size == item.steps.size + 1, shares.size == job.draws.size
   claim if result is some(batch) {
     is_right_batch(batch, item, job) and batch.shares == old shares
   }
@@ -138,18 +153,22 @@ fn cost_job(item: Item, job: Job, take shares: List<Cost>) -> Batch? {
     costs.is_exactly(result?.cost, outlay(item, job) + (old shares).sum(share => all_cents(share)))
   }
 
-  var purchase: Purchase? = none, work = List<Work>(), cost = Cost {}
+  prove shares.sum(share => all_cents(share)) >= 0
+  value_taken = try lots.value_of(item.lots, job.taken)
+  if job.shortfall() == 0 { return Batch { value_taken, cost: value_taken } }
+
+  var purchase: Purchase? = none, work = List<Work>(), cost = value_taken
   if item.prices is some(prices) {
     bought = try purchases.buy(prices, job.good())
     purchase = bought
-    cost = Cost { material: bought.cost }
+    cost = try cost.plus(Cost { material: bought.cost })
   }
 
-  prove shares.sum(share => all_cents(share)) >= 0
   for index, step in item.steps {
     invariant work.size == index
       and every at in 0..index { is_right_work(work[at], item.steps[at], job.flow[at]) }
-    invariant all_cents(cost) == purchase_outlay(item, job) + work_outlay(item, job, index)
+    invariant all_cents(cost)
+      == all_cents(value_taken) + purchase_outlay(item, job) + work_outlay(item, job, index)
     invariant every at in 0..index {
       item.steps[at].operation.run_minutes.units * job.flow[at] <= Int.max_value()
     }
@@ -164,7 +183,9 @@ fn cost_job(item: Item, job: Job, take shares: List<Cost>) -> Batch? {
   for at, share in shares {
     invariant every heading: Heading {
       cents(cost, heading)
-        == paid(purchase, work, heading) + shares[..at].sum(other => cents(other, heading))
+        == paid(purchase, work, heading)
+          + cents(value_taken, heading)
+          + shares[..at].sum(other => cents(other, heading))
     }
 
     invariant all_cents(cost) == outlay(item, job) + shares[..at].sum(other => all_cents(other))
@@ -172,7 +193,7 @@ fn cost_job(item: Item, job: Job, take shares: List<Cost>) -> Batch? {
     cost = try cost.plus(share)
   }
 
-  Batch { purchase, work, shares, cost }
+  Batch { value_taken, purchase, work, shares, cost }
 }
 
 // What these draws are charged for the item at position `item`.

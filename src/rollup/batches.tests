@@ -53,3 +53,11 @@ test "a cost that's too large is refused by name" {
   expect batches_for(source, 1_000_000) fails Problem.too_large("top")
   expect batches_for(source, 2_000_000) fails Problem.too_large("ruby")
 }
+
+test "an assembly that stock just covers has no setup and no components" {
+  top = assembly("top", [component("leg")], [operation("fit", setup: 30)])
+  leg = assembly("leg", [component("rod")], [operation("turn", setup: 30)])
+  source = bill([part("rod", 3)], [top, leg], [samples.lot("top", 2, 5, 4, 3)])
+  value = Cost { material: 10, labor: 8, overhead: 6 }
+  expect batches_for(source, 2) == [Batch { value_taken: value, cost: value }, Batch {}, Batch {}]
+}

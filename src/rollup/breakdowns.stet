@@ -6,12 +6,12 @@
 // level.
 import ./costings { Costing }
 import ./outlines {
-  Line, LineKind, component_lines, lines_for, operation_lines, own_line, shared_lines, use_count,
-  uses_in,
+  Line, LineKind, component_lines, lines_for, operation_lines, own_line, shared_lines, stock_lines,
+  use_count, uses_in,
 }
 import ./plans { Draw }
 
-// `use_counts` says how many times each part is listed as a component.
+// `use_counts` says how many times each part is listed by an assembly that's made.
 pub type Layout { pub readonly costing: read Costing, use_counts: List<Int> }
   claim @use_counts.size == @costing.jobs.size
   claim every item, count in @use_counts { count == use_count(@costing.jobs, item) }
@@ -93,7 +93,8 @@ fn Layout.breakdown(self, top: Size) -> List<Line> {
       :line(line) => lines.push(line)
       :part(position, depth) => {
         lines.push(@part_line(position, depth))
-        contents = @components(position, depth) + @operations(position, depth)
+        contents =
+          @stock(position, depth) + @components(position, depth) + @operations(position, depth)
         prove [own_line(@costing, position, depth)] + all_lines_of(contents, @costing)
           == lines_for(@costing, position, depth)
         proof stacking_keeps_order(stack, contents, @costing)
@@ -118,6 +119,18 @@ fn Layout.part_line(self, position: Size, depth: Size) -> Line {
   }
 
   Line { depth, name: item.name, kind, cost: @costing.batches[position].cost }
+}
+
+// Returns the line for what's taken from stock, if the part whose own line is at `depth` has one.
+fn Layout.stock(self, position: Size, depth: Size) -> List<Pending> {
+  require depth <= position < @costing.jobs.size
+  claim every next in result { is_in(next, @costing) }
+  claim all_lines_of(result, @costing) == stock_lines(@costing, position, depth)
+
+  taken = @costing.jobs[position].taken
+  if taken == 0 or @costing.catalog.items[position].prices is not none { return [] }
+  cost = @costing.batches[position].value_taken
+  [:line(Line { depth: depth + 1, name: "from stock", kind: :from_stock(taken), cost })]
 }
 
 // Returns the components of an assembly whose own line is at `depth`.
@@ -156,17 +169,17 @@ fn Layout.operations(self, position: Size, depth: Size) -> List<Pending> {
   require depth <= position < @costing.jobs.size
   claim every next in result { is_in(next, @costing) }
   claim all_lines_of(result, @costing)
-    == operation_lines(@costing, position, depth, @costing.catalog.items[position].steps.size)
+    == operation_lines(@costing, position, depth, @costing.batches[position].work.size)
 
   flow = @costing.jobs[position].flow
   var operations = List<Pending>()
-  for index, step in @costing.catalog.items[position].steps {
+  for index, work in @costing.batches[position].work {
     invariant every next in operations { is_in(next, @costing) }
     invariant all_lines_of(operations, @costing)
       == operation_lines(@costing, position, depth, index)
 
+    step = @costing.catalog.items[position].steps[index]
     name = step.operation.name
-    work = @costing.batches[position].work[index]
     if step.operation.setup_minutes > 0 {
       setup = LineKind.setup(step.operation.setup_minutes)
       operations.push(:line(Line { depth: depth + 1, name, kind: setup, cost: work.setup }))

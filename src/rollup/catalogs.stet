@@ -24,7 +24,7 @@ pub spec fn is_catalog_of(catalog: Catalog, bill: Bill, product: Str) -> Bool {
 }
 
 // Whether every part but the first goes into an earlier one.
-pub spec fn is_all_needed(parts: [Item]) -> Bool {
+spec fn is_all_needed(parts: [Item]) -> Bool {
   every at in 1..parts.size {
     any earlier in 0..at { takes(parts[earlier], at) }
   }

@@ -3,7 +3,7 @@ import ./batches {
   Batch, is_all_charged, is_right_batch, is_too_much_work, pays_fair_shares, roll_up, spent,
 }
 import ./bills { OrderQuantity }
-import ./catalogs { Catalog, is_all_needed }
+import ./catalogs { Catalog }
 import ./costs { cents, Heading }
 import ./plans { Job, can_be_planned, has_safe_starts, is_right_plan }
 import ./problems { Problem }
@@ -16,12 +16,12 @@ pub type Costing {
   pub readonly jobs: List<Job>,
   pub readonly batches: List<Batch>,
 } where jobs.size == catalog.items.size, batches.size == jobs.size
-  // Just enough of each part is started or bought, for all of its uses together.
+  // Just enough of each part is taken, started or bought, for all of its uses together.
   claim is_right_plan(@jobs, @catalog, @quantity)
   // What's started delivers the good units, and is never more than rounding at each step would
   // take.
   claim every at, job in @jobs { has_safe_starts(job, @catalog.items[at]) }
-  // Each job is charged for what it buys and does, and for its share of each component.
+  // Each job is charged for what it takes, buys and does, and for its share of each component.
   claim every at, batch in @batches {
     is_right_batch(batch, @catalog.items[at], @jobs[at])
       and pays_fair_shares(batch, @jobs[at], @batches, @jobs)
@@ -41,7 +41,6 @@ pub spec fn is_too_large(catalog: Catalog, quantity: Int) -> Bool {
 }
 
 pub fn Costing.of(take catalog: Catalog, quantity: OrderQuantity) -> Costing fails Problem {
-  proved require is_all_needed(catalog.items)
   claim if succeeds {
     result.catalog == old catalog and result.quantity == quantity
   }

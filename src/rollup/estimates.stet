@@ -21,7 +21,7 @@ pub data Estimate {
   purchased_parts: List<PartToBuy>,  // in order of name
 }
 
-// `needed` is the part's combined quantity.
+// `needed` is the part's shortfall: its combined quantity, less what's taken from stock.
 pub data PartToBuy { name: Text, needed: Quantity, purchase: Purchase }
 
 // Whether the estimate has the figures of a Costing of this very order.
@@ -60,7 +60,8 @@ spec fn is_shopping_list(parts: [PartToBuy], costing: Costing) -> Bool {
 
 spec fn bought_at(costing: Costing, at: Int) -> [PartToBuy] {
   purchase = costing.batches.get(at)?.purchase else return []
-  [PartToBuy { name: costing.catalog.items[at].name, needed: costing.jobs[at].demand, purchase }]
+  job = costing.jobs[at]
+  [PartToBuy { name: costing.catalog.items[at].name, needed: job.demand - job.taken, purchase }]
 }
 
 // Whether the breakdown begins with the product's whole cost, and it and each shared one add up.
@@ -123,7 +124,7 @@ fn parts_to_buy(costing: Costing) -> List<PartToBuy> {
 
     purchase = batch.purchase else continue
     name = costing.catalog.items[position].name
-    parts.push(PartToBuy { name, needed: costing.jobs[position].demand, purchase })
+    parts.push(PartToBuy { name, needed: costing.jobs[position].shortfall(), purchase })
   }
 
   parts.sort_by(part => part.name[..])

@@ -2,8 +2,8 @@
 // name, and calls none of the library's code.
 import random
 import ./rollup {
-  Assembly, Bill, Component, Cost, Estimate, Line, Minutes, Money, Operation, PriceBreak, Purchase,
-  PurchasedPart, Quantity, Rate, WorkCenter, Yield,
+  Assembly, Bill, Component, Cost, Estimate, Line, Lot, Minutes, Money, Operation, PriceBreak,
+  Purchase, PurchasedPart, Quantity, Rate, WorkCenter, Yield,
 }
 
 const million = 1_000_000
@@ -36,6 +36,28 @@ fn random_bill(seed: u64) -> Bill {
   bill
 }
 
+// Every test tries its bill both without stock and with it.
+fn each_bill(seed: u64) -> Bill { each(random_bill(seed), stocked_bill(seed)) }
+
+// The lots vary widely in size, so that some run out and some cover a whole assembly.
+fn stocked_bill(seed: u64) -> Bill {
+  var rng = random.new(~seed), bill = random_bill(seed)
+  for _ in 0..rng.below(12) {
+    number = rng.below(8)
+    work_limit = if number < 5 { 9 * million } else { 1 }
+    quarters = [4, 40, 400][rng.below(if number == 0 { 2 } else { 3 })]
+    bill.stock.push(Lot {
+      part: "part {number}",
+      quantity: Quantity.units((1 + rng.below(quarters)) * 250_000 + rng.below(2)),
+      material: Rate.units(rng.below(9 * million)),
+      labor: Rate.units(rng.below(work_limit)),
+      overhead: Rate.units(rng.below(work_limit)),
+    })
+  }
+
+  bill
+}
+
 fn random_assembly(edit rng: random.Rng, number: Int) -> Assembly {
   var assembly = Assembly { name: "part {number}" }
   for step in 0..rng.below(4) {
@@ -63,8 +85,8 @@ fn random_assembly(edit rng: random.Rng, number: Int) -> Assembly {
 // An order for "part 0".
 type Model { bill: Bill, quantity: Int }
 
-// The whole units of a part that the order needs, over all of its uses.
-fn Model.needed(self, name: Str) -> Int {
+// The millionths of a part that the order needs, over all of its uses.
+fn Model.demand(self, name: Str) -> Int {
   var millionths = if name == "part 0" { @quantity * million } else { 0 }
   for assembly in @bill.assemblies {
     for component in assembly.components {
@@ -74,7 +96,30 @@ fn Model.needed(self, name: Str) -> Int {
     }
   }
 
-  millionths.ceil_div(million)
+  millionths
+}
+
+fn Model.on_hand(self, name: Str) -> Int {
+  @bill.stock.filter(lot => lot.part == name).sum(lot => lot.quantity.units)
+}
+
+fn Model.shortfall(self, name: Str) -> Int { max(@demand(name) - @on_hand(name), 0) }
+
+// The whole units to make or buy.
+fn Model.needed(self, name: Str) -> Int { @shortfall(name).ceil_div(million) }
+
+fn Model.value_taken(self, name: Str) -> Cost {
+  var wanted = @demand(name), material: Money = 0, labor: Money = 0, overhead: Money = 0
+  for lot in @bill.stock {
+    if lot.part != name { continue }
+    taken = min(wanted, lot.quantity.units)
+    wanted -= taken
+    material += to_cents(i128(taken) * lot.material.units, million * million)
+    labor += to_cents(i128(taken) * lot.labor.units, million * million)
+    overhead += to_cents(i128(taken) * lot.overhead.units, million * million)
+  }
+
+  Cost { material, labor, overhead }
 }
 
 fn Model.started(self, assembly: Assembly, step: Int) -> Int {
@@ -91,9 +136,17 @@ fn to_cents(numerator: i128, denominator: i128) -> Money {
   Money.units(Int((200 * numerator + denominator) / (2 * denominator)))
 }
 
-// Adds up all that the shop pays out, with no thought for which assembly it's for.
+// Adds up all that the shop pays out or takes from stock, with no thought for which assembly it's
+// for.
 fn Model.cost(self) -> Cost {
   var material: Money = 0, labor: Money = 0, overhead: Money = 0
+  for number in 0..8 {
+    taken = @value_taken("part {number}")
+    material += taken.material
+    labor += taken.labor
+    overhead += taken.overhead
+  }
+
   for part in @bill.purchased {
     needed = @needed(part.name)
     if needed == 0 { continue }
@@ -133,7 +186,7 @@ fn sum(lines: [Line]) -> Cost {
 }
 
 test "costs and quantities match the model" (seed: u64, quantity: Order) {
-  model = Model { bill: random_bill(seed), quantity }
+  model = Model { bill: each_bill(seed), quantity }
   estimate = rollup.estimate(model.bill, "part 0", quantity)
   expect estimate.cost == model.cost()
 
@@ -142,17 +195,17 @@ test "costs and quantities match the model" (seed: u64, quantity: Order) {
       if line.name == assembly.name and line.kind is :assembly(_, started) { started } else { none }
     })
 
-    expect shown == [model.started(assembly, 0)].filter(started => started > 0)
+    expect shown == [model.started(assembly, 0)].filter(_ => model.demand(assembly.name) > 0)
   }
 
-  expect estimate.purchased_parts.map(part => (part.name, part.needed.to_int(:ceiling)))
+  expect estimate.purchased_parts.map(part => (part.name, part.needed.units))
     == model.bill.purchased
-      .map(part => (Text(part.name), model.needed(part.name)))
+      .map(part => (Text(part.name), model.shortfall(part.name)))
       .filter(((_, needed)) => needed > 0)
 }
 
 test "each assembly's line is the sum of the lines under it" (seed: u64, quantity: Order) {
-  estimate = rollup.estimate(random_bill(seed), "part 0", quantity)
+  estimate = rollup.estimate(each_bill(seed), "part 0", quantity)
   expect estimate.breakdown[0].cost == estimate.cost
 
   lines = all_lines(estimate)
@@ -168,14 +221,16 @@ test "each assembly's line is the sum of the lines under it" (seed: u64, quantit
 }
 
 test "a part's uses add up to its batch or its purchase" (seed: u64, quantity: Order) {
-  estimate = rollup.estimate(random_bill(seed), "part 0", quantity)
+  model = Model { bill: each_bill(seed), quantity }
+  estimate = rollup.estimate(model.bill, "part 0", quantity)
   uses = all_lines(estimate).filter(line => line.depth > 0)
   for lines in estimate.shared_assemblies {
     expect sum(uses.filter(line => line.name == lines[0].name)) == lines[0].cost
   }
 
   for part in estimate.purchased_parts {
-    expect sum(uses.filter(line => line.name == part.name)) == Cost { material: part.purchase.cost }
+    expect sum(uses.filter(line => line.name == part.name))
+      == Cost { material: model.value_taken(part.name).material + part.purchase.cost }
   }
 }
 
@@ -210,6 +265,7 @@ fn row_for(line: Line) -> Row {
     :assembly(needed, started) => ("", [needed.units, started * million])
     :shared_assembly(needed) => (" (shared)", [needed.units])
     :purchased(needed) => ("", [needed.units])
+    :from_stock(taken) => ("", [taken.units])
     :setup(minutes) => (": setup, # min", [minutes.units])
     :run(each_unit, started, good) =>
       (": # min each", [each_unit.units, good * million, started * million])
@@ -225,7 +281,7 @@ test "the report prints every line and purchase, with its exact figures" (
   seed: u64,
   quantity: Order,
 ) {
-  estimate = rollup.estimate(random_bill(seed), "part 0", quantity)
+  estimate = rollup.estimate(each_bill(seed), "part 0", quantity)
   purchases = estimate.purchased_parts.map(part => {
     Purchase { quantity: bought, price_break, cost } = part.purchase
     numbers: List<Int> = [

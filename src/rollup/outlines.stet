@@ -5,8 +5,8 @@ import ./costings { Costing }
 import ./costs { Cost }
 import ./plans { Draw, Job }
 
-// `name` is a part's or an operation's. An assembly's `cost` is the sum of the lines that follow it
-// at the next `depth`.
+// `name` is a part's or an operation's, or "from stock". An assembly's `cost` is the sum of the
+// lines that follow it at the next `depth`.
 pub data Line { depth: Size, name: Text, kind: LineKind, cost: Cost }
 
 // A run's `good` is the number started at the next operation, or the good units for the last. Both
@@ -17,17 +17,18 @@ pub type LineKind =
   | purchased(needed: Quantity)
   | setup(minutes: Minutes)
   | run(minutes_each: Minutes, started: Count, good: Count)
+  | from_stock(taken: Quantity)
 
-// The lines that the part at `position` should have: its own, then its components', and then its
-// operations'. Every figure in them is the Costing's.
+// The lines that the part at `position` should have: its own, its stock's, its components', and
+// then its operations'. Every figure in them is the Costing's.
 pub spec fn lines_for(costing: Costing, position: Int, depth: Int) -> [Line] {
   require 0 <= depth <= position < costing.jobs.size
   decreases (costing.jobs.size - position, costing.jobs[position].draws.size + 1)
 
-  item = costing.catalog.items[position]
   [own_line(costing, position, depth)]
+    + stock_lines(costing, position, depth)
     + component_lines(costing, position, depth, costing.jobs[position].draws.size)
-    + operation_lines(costing, position, depth, item.steps.size)
+    + operation_lines(costing, position, depth, costing.batches[position].work.size)
 }
 
 pub spec fn own_line(costing: Costing, position: Int, depth: Int) -> Line {
@@ -42,6 +43,16 @@ pub spec fn own_line(costing: Costing, position: Int, depth: Int) -> Line {
   }
 
   Line { depth, name: item.name, kind, cost: costing.batches[position].cost }
+}
+
+// One line for all the lots of an assembly, if they give any.
+pub spec fn stock_lines(costing: Costing, position: Int, depth: Int) -> [Line] {
+  require 0 <= depth <= position < costing.jobs.size
+
+  taken = costing.jobs[position].taken
+  if taken == 0 or costing.catalog.items[position].prices is not none { return [] }
+  cost = costing.batches[position].value_taken
+  [Line { depth: depth + 1, name: "from stock", kind: :from_stock(taken), cost }]
 }
 
 // The lines for its first `count` components. A part with no other use is spelled out in place.
@@ -77,7 +88,7 @@ pub spec fn share_line(costing: Costing, position: Int, depth: Int, at: Int) -> 
 // The lines for its first `count` operations.
 pub spec fn operation_lines(costing: Costing, position: Int, depth: Int, count: Int) -> [Line] {
   require 0 <= depth <= position < costing.jobs.size,
-    0 <= count <= costing.catalog.items[position].steps.size
+    0 <= count <= costing.batches[position].work.size
 
   if count == 0 { return [] }
   operation_lines(costing, position, depth, count - 1)
@@ -85,8 +96,7 @@ pub spec fn operation_lines(costing: Costing, position: Int, depth: Int, count: 
 }
 
 pub spec fn step_lines(costing: Costing, position: Int, depth: Int, at: Int) -> [Line] {
-  require 0 <= depth <= position < costing.jobs.size,
-    0 <= at < costing.catalog.items[position].steps.size
+  require 0 <= depth <= position < costing.jobs.size, 0 <= at < costing.batches[position].work.size
 
   Operation { name, setup_minutes, run_minutes, .. } =
     costing.catalog.items[position].steps[at].operation

@@ -1,21 +1,27 @@
-// The backward pass: from the order, down through the assemblies, to how many of each part to start
-// or buy. A part gets one job for all of its uses.
+// The backward pass: from the order, down through the assemblies, to how many of each part to take
+// from stock, start or buy. A part gets one job for all of its uses.
 import ./bills { Count, OrderQuantity, Quantity, Yield }
-import ./catalogs { Catalog, is_all_needed }
+import ./catalogs { Catalog }
 import ./items { Item }
+import ./lots
 import ./problems { Problem }
 import ./yields
 
-// `demand` is the part's combined quantity. `flow` has the units started at each step, and then the
-// good ones. There's a draw for each of the item's inputs.
-pub data Job { demand: Quantity, flow: List<Count>, draws: List<Draw> }
-  where demand > 0 and flow.size > 0
+// `demand` is the part's combined quantity, which is 0 if nothing that uses it is made. `taken` of
+// that comes from stock. `flow` has the units started at each step, and then the good ones. If any
+// are made, there's a draw for each of the item's inputs.
+pub data Job { demand: Quantity, taken: Quantity, flow: List<Count>, draws: List<Draw> }
+  where taken <= demand, flow.size > 0, taken < demand or draws.is_empty()
 
 // What a job takes of the item at position `item`.
 pub data Draw { item: Size, quantity: Quantity } where quantity > 0
 
+pub fn Job.shortfall(self) -> Quantity { @demand - @taken }
 pub fn Job.started(self) -> Count { @flow[0] }
 pub fn Job.good(self) -> Count { @flow[@flow.size - 1] }
+
+// What has to be made or bought, in millionths.
+pub spec fn short_by(job: Job) -> Int { job.demand.units - job.taken.units }
 
 // How much of an item these draws take, in millionths.
 pub spec fn drawn(draws: [Draw], item: Int) -> Int {
@@ -24,23 +30,26 @@ pub spec fn drawn(draws: [Draw], item: Int) -> Int {
 
 pub spec fn drawn_by(jobs: [Job], item: Int) -> Int { jobs.sum(job => drawn(job.draws, item)) }
 
-// Whether `job` makes its demand, rounded up to whole units, and starts just what that requires.
+// Whether `job` takes all that it can from stock, makes the rest of its demand, rounded up to whole
+// units, and starts just what that requires.
 pub spec fn is_right_job(job: Job, item: Item) -> Bool {
-  if job.flow.size != item.steps.size + 1 or job.draws.size != item.inputs.size { return false }
+  input_count = if short_by(job) > 0 { item.inputs.size } else { 0 }
+  if job.flow.size != item.steps.size + 1 or job.draws.size != input_count { return false }
 
   good = job.flow[item.steps.size]
   step_yields = item.steps.map(step => step.operation.yield)
-  covers_demand = (good - 1) * 1_000_000 < job.demand.units <= good * 1_000_000
+  uses_stock_first = job.taken.units == min(job.demand.units, lots.held(item.lots))
+  covers_shortfall = (good - 1) * 1_000_000 < short_by(job) <= good * 1_000_000
   starts_just_enough = every step in 0..item.steps.size {
     job.flow[step] == yields.to_start(good, step_yields[step..])
   }
 
-  supplies_every_unit = every index, input in item.inputs {
-    job.draws[index].item == input.item
-      and job.draws[index].quantity.units == input.quantity.units * job.flow[input.step]
+  supplies_every_unit = every index, draw in job.draws {
+    input = item.inputs[index]
+    draw.item == input.item and draw.quantity.units == input.quantity.units * job.flow[input.step]
   }
 
-  covers_demand and starts_just_enough and supplies_every_unit
+  uses_stock_first and covers_shortfall and starts_just_enough and supplies_every_unit
 }
 
 // Whether no step starts too few, or too many, judged by the yields alone and not by the rule that
@@ -89,23 +98,26 @@ pub fn times(each_unit: Quantity, count: Count) -> Quantity? {
 }
 
 fn plan_job(item: Item, demand: Quantity) -> Job? {
-  require demand > 0
   claim if result is some(job) { job.demand == demand and is_right_job(job, item) }
   claim if result is none {
     every job: Job { job.demand != demand or not is_right_job(job, item) }
   }
 
-  flow = try yields.flow(demand.to_int(:ceiling), item.yields())
+  taken = lots.available(item.lots, demand)
+  shortfall = demand - taken
+  flow = try yields.flow(shortfall.to_int(:ceiling), item.yields())
   prove every job: Job {
     if job.demand == demand and is_right_job(job, item) { job.flow == flow }
   }
+
+  if shortfall == 0 { return Job { demand, taken, flow, draws: [] } }
 
   var draws = List<Draw>()
   for input in item.inputs {
     draws.push(Draw { item: input.item, quantity: try times(input.quantity, flow[input.step]) })
   }
 
-  Job { demand, flow, draws }
+  Job { demand, taken, flow, draws }
 }
 
 fn add_draws(edit demands: [Quantity], draws: [Draw], catalog: Catalog) fails Problem {
@@ -132,7 +144,6 @@ fn add_draws(edit demands: [Quantity], draws: [Draw], catalog: Catalog) fails Pr
 
 // Returns a job for each of the catalog's items, in the same order.
 pub fn plan(catalog: Catalog, quantity: OrderQuantity) -> List<Job> fails Problem {
-  proved require is_all_needed(catalog.items)
   claim if succeeds {
     is_right_plan(result, catalog, quantity) and is_balanced(result)
   }
@@ -165,8 +176,6 @@ pub fn plan(catalog: Catalog, quantity: OrderQuantity) -> List<Job> fails Proble
       next_demand_is_forced(jobs, right, catalog, quantity)
     }
 
-    // Something earlier takes this item, and starts at least one unit.
-    prove demands[position] > 0
     job = plan_job(item, demands[position]) else fail :too_large(item.name)
     prove every right: List<Job> {
       if is_right_plan(right, catalog, quantity) {

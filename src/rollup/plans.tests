@@ -51,3 +51,11 @@ test "a quantity that's too large is refused by name" {
   expect flows(source, 1_000_000) fails Problem.too_large("rod")
   expect flows(source, each(2_000_000, Int.max_value())) fails Problem.too_large("top")
 }
+
+test "only the shortfall is rounded up and carried back through the yields" {
+  top = assembly("top", [component("leg", 4)])
+  leg = assembly("leg", [component("rod")], [operation("turn", yield: 0.8)])
+  stock = [samples.lot("leg", 32.5, 1), samples.lot("rod", 0.999999, 1)]
+  expect flows(bill([part("rod", 1)], [top, leg], stock), 10)
+    == Map.of_pairs([("top", [10]), ("leg", [10, 8]), ("rod", [10])])
+}

@@ -3,19 +3,24 @@ import ./bills { Quantity }
 import ./costs { cents, Cost, Heading, Money }
 
 // A batch of `quantity` that cost `cost`. What's `left` of it is still `worth` its part of that,
-// rounded down. A use pays the fall in worth, so rounding errors never build up.
+// rounded down. A use pays the fall in worth, so rounding errors never build up. A part that the
+// order doesn't need has a pool with no quantity and no cost.
 pub type Pool {
   pub readonly cost: Cost,
   pub readonly quantity: Quantity,
   pub readonly left: Quantity,
   pub readonly worth: Cost,
-} where quantity > 0, left <= quantity
+} where left <= quantity
   claim every heading: Heading {
-    cents(@worth, heading) == cents(@cost, heading) * @left.units / @quantity.units
+    if @quantity > 0 {
+      cents(@worth, heading) == cents(@cost, heading) * @left.units / @quantity.units
+    } else {
+      cents(@worth, heading) == 0 and cents(@cost, heading) == 0
+    }
   }
 
 pub fn Pool.new(cost: Cost, quantity: Quantity) -> Pool {
-  require quantity > 0
+  require quantity > 0 or cost.total() == 0
 
   Pool { cost, quantity, left: quantity, worth: cost }
 }
@@ -30,7 +35,7 @@ pub spec fn is_fair_share(share: Cost, cost: Cost, part: Quantity, whole: Quanti
 
 // Takes out `wanted`, and returns its share of the cost.
 pub fn Pool.issue(edit self, wanted: Quantity) -> Cost {
-  require wanted <= @left
+  require 0 < wanted <= @left
   claim @left == old @left - wanted and @cost == old @cost and @quantity == old @quantity
   claim is_fair_share(result, @cost, wanted, @quantity)
   claim every heading: Heading {

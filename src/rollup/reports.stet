@@ -33,7 +33,7 @@ fn breakdown_row(line: Line) -> List<Text> {
   (note, needed, started): (Text, Text, Text) = match kind {
     :assembly(needed, started) => ("", number(needed), started.with_commas())
     :shared_assembly(needed) => (" (shared)", number(needed), "")
-    :purchased(needed) => ("", number(needed), "")
+    :purchased(needed) | :from_stock(needed) => ("", number(needed), "")
     :setup(minutes) => (": setup, {number(minutes)} min", "", "")
     :run(minutes, started, good) =>
       (": {number(minutes)} min each", good.with_commas(), started.with_commas())

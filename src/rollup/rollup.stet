@@ -16,7 +16,7 @@ import ./purchases
 import ./reports
 
 // Returns what it costs to deliver `quantity` good units of `product`, which can be any part in the
-// bill. It's all made in one batch, from nothing in stock.
+// bill. Each part comes first from the bill's stock, and the rest is made or bought in one batch.
 pub fn estimate(bill: Bill, product: Str, quantity: OrderQuantity) -> Estimate fails Problem {
   // The answer has the proved figures for this bill and this order.
   claim if succeeds { estimates.is_right_estimate(result, bill, product, quantity) }

@@ -58,3 +58,17 @@ test "a quantity is taken as written" {
   expect sheets_bought(0.166667, 6) == 2
   expect sheets_bought(0.166666, 250_003) == 41_667  // Exact sixths would take one more.
 }
+
+test "a mistake is refused even where stock covers it" {
+  stock = [samples.lot("top", 5, 1)]
+  expect estimate(
+    bill([], [assembly("top", [component("top")])], stock),
+    "top",
+    1,
+  ) fails :contains_itself(["top", "top"])
+  expect estimate(
+    bill([], [assembly("top", [component("rod")])], stock),
+    "top",
+    1,
+  ) fails :unknown_component("top", "rod")
+}
