@@ -1,7 +1,7 @@
 // The forward pass: from the purchased parts up to the product, adding up what each job costs.
 import ./bills { Count, Minutes }
 import ./catalogs { Catalog }
-import ./costs { all_cents, cents, cents_of_work, Cost, Heading, most_cents }
+import ./costs { all_cents, cents, cents_of_work, Cost, Heading, Money, most_cents }
 import ./items { Item, Step }
 import ./lots
 import ./plans { Draw, Job, short_by }
@@ -10,10 +10,11 @@ import ./purchases { Purchase }
 import ./pools { is_fair_share, Pool }
 
 // What a job costs. If any is made, it has `work` for each of the item's steps, and for each input,
-// its share of that part's batch. `cost` is the sum of it all.
+// its share of that part's batch. `cost` is the sum of it all, less the value added to stock.
 pub data Batch {
   value_taken: Cost = Cost {},
   purchase: Purchase? = none,
+  value_added: Money = 0,
   work: List<Work> = [],
   shares: List<Cost> = [],
   cost: Cost = Cost {},
@@ -23,11 +24,16 @@ pub data Work { setup: Cost, run: Cost }
 
 // What's charged for the job itself, leaving out its components.
 pub spec fn spent(batch: Batch, heading: Heading) -> Int {
-  paid(batch.purchase, batch.work, heading) + cents(batch.value_taken, heading)
+  paid(batch.purchase, batch.value_added, batch.work, heading) + cents(batch.value_taken, heading)
 }
 
-spec fn paid(purchase: Purchase?, work: [Work], heading: Heading) -> Int {
-  material = if heading is :material and purchase is some(bought) { bought.cost.units } else { 0 }
+spec fn paid(purchase: Purchase?, value_added: Money, work: [Work], heading: Heading) -> Int {
+  material = if heading is :material and purchase is some(bought) {
+    bought.cost.units - value_added.units
+  } else {
+    0
+  }
+
   material + work.sum(done => cents(done.setup, heading) + cents(done.run, heading))
 }
 
@@ -57,13 +63,21 @@ pub spec fn is_right_batch(batch: Batch, item: Item, job: Job) -> Bool {
     else => false
   }
 
+  keeps_right = if item.keep_surplus and batch.purchase is some(purchase) {
+    batch.value_added.units
+      == purchase.cost.units
+        - costs.cents_of_quantity(short_by(job), purchase.price_break.price.units)
+  } else {
+    batch.value_added == 0
+  }
+
   works_right = every at, work in batch.work { is_right_work(work, item.steps[at], job.flow[at]) }
   adds_up = every heading: Heading {
     cents(batch.cost, heading)
       == spent(batch, heading) + batch.shares.sum(share => cents(share, heading))
   }
 
-  takes_right and buys_right and works_right and adds_up
+  takes_right and buys_right and keeps_right and works_right and adds_up
 }
 
 // What a step's setup and run come to, in cents, however much that is.
@@ -89,7 +103,12 @@ spec fn purchase_outlay(item: Item, job: Job) -> Int {
 
   prices = item.prices else return 0
   if short_by(job) == 0 { return 0 }
-  purchases.cents_to_buy(prices, job.flow[job.flow.size - 1])
+  good = job.flow[job.flow.size - 1]
+  if item.keep_surplus {
+    costs.cents_of_quantity(short_by(job), purchases.price_to_pay(prices, good))
+  } else {
+    purchases.cents_to_buy(prices, good)
+  }
 }
 
 // What the first `count` steps come to.
@@ -113,11 +132,21 @@ spec fn has_too_long_a_run(item: Item, job: Job) -> Bool {
   }
 }
 
-// Whether the time of some run, or the cost of it all, is too large to hold.
+// What the supplier is paid has to fit, even if the order is only charged for some of it.
+spec fn has_too_dear_a_purchase(item: Item, job: Job) -> Bool {
+  prices = item.prices else return false
+  short_by(job) > 0 and purchases.cents_to_buy(prices, job.flow[job.flow.size - 1]) > most_cents
+}
+
+spec fn is_oversized(item: Item, job: Job) -> Bool {
+  has_too_long_a_run(item, job) or has_too_dear_a_purchase(item, job)
+}
+
+// Whether the time of some run, or the cost of some purchase or of it all, is too large to hold.
 pub spec fn is_too_much_work(catalog: Catalog, jobs: [Job]) -> Bool {
   jobs.size == catalog.items.size
     and (total_outlay(catalog, jobs, 0) > most_cents
-      or any at, job in jobs { has_too_long_a_run(catalog.items[at], job) })
+      or any at, job in jobs { is_oversized(catalog.items[at], job) })
 }
 
 // Every unit that's started is paid for, which is how the good ones come to carry the scrap.
@@ -147,7 +176,7 @@ fn cost_job(item: Item, job: Job, take shares: List<Cost>) -> Batch? {
     is_right_batch(batch, item, job) and batch.shares == old shares
   }
 
-  claim if has_too_long_a_run(item, job) {
+  claim if is_oversized(item, job) {
     result is none
   } else {
     costs.is_exactly(result?.cost, outlay(item, job) + (old shares).sum(share => all_cents(share)))
@@ -157,11 +186,15 @@ fn cost_job(item: Item, job: Job, take shares: List<Cost>) -> Batch? {
   value_taken = try lots.value_of(item.lots, job.taken)
   if job.shortfall() == 0 { return Batch { value_taken, cost: value_taken } }
 
-  var purchase: Purchase? = none, work = List<Work>(), cost = value_taken
+  var purchase: Purchase? = none, value_added: Money = 0, work = List<Work>(), cost = value_taken
   if item.prices is some(prices) {
     bought = try purchases.buy(prices, job.good())
     purchase = bought
-    cost = try cost.plus(Cost { material: bought.cost })
+    if item.keep_surplus {
+      value_added = purchases.surplus_value(bought, job.shortfall())
+    }
+
+    cost = try cost.plus(Cost { material: bought.cost - value_added })
   }
 
   for index, step in item.steps {
@@ -183,7 +216,7 @@ fn cost_job(item: Item, job: Job, take shares: List<Cost>) -> Batch? {
   for at, share in shares {
     invariant every heading: Heading {
       cents(cost, heading)
-        == paid(purchase, work, heading)
+        == paid(purchase, value_added, work, heading)
           + cents(value_taken, heading)
           + shares[..at].sum(other => cents(other, heading))
     }
@@ -193,7 +226,7 @@ fn cost_job(item: Item, job: Job, take shares: List<Cost>) -> Batch? {
     cost = try cost.plus(share)
   }
 
-  Batch { value_taken, purchase, work, shares, cost }
+  Batch { value_taken, purchase, value_added, work, shares, cost }
 }
 
 // What these draws are charged for the item at position `item`.
@@ -358,9 +391,7 @@ pub fn roll_up(catalog: Catalog, jobs: [Job]) -> List<Batch> fails Problem {
     }
 
     invariant all_pooled(pools) == total_outlay(catalog, jobs, position)
-    invariant every at in position..jobs.size {
-      not has_too_long_a_run(catalog.items[at], jobs[at])
-    }
+    invariant every at in position..jobs.size { not is_oversized(catalog.items[at], jobs[at]) }
 
     item = catalog.items[position]
     prove every at, pool in pools { plans.drawn(job.draws, at) <= pool.left.units } by {

@@ -32,7 +32,8 @@ pub Bill is Json
 // Both rates are for an hour, of setup or of running.
 pub data WorkCenter { name: Name, labor_rate: Rate, overhead_rate: Rate }
 
-pub data PurchasedPart { name: Name, prices: PriceBreaks }
+// With `keep_surplus`, what's bought beyond the order's needs is added to stock, and not charged.
+pub data PurchasedPart { name: Name, prices: PriceBreaks, keep_surplus: Bool = false }
 
 // The breaks may be in any order. The smallest is the supplier's minimum order.
 pub type PriceBreaks = List<PriceBreak> where it.size > 0, "needs at least one price"

@@ -101,3 +101,12 @@ test "a rate, a price or a quantity that's left out isn't guessed at" {
 
   expect verdict(source) == "\"{path}\": is needed"
 }
+
+test "surplus is only kept if the bill says so, and only of a purchased part" {
+  prices = `[{"from": 1, "price": 1}]`
+  expect not Bill.from_json(with_prices(prices)).purchased[0].keep_surplus
+  expect Bill.from_json(with_prices(prices + `, "keep_surplus": true`)).purchased[0].keep_surplus
+
+  misplaced = `{"assemblies": [{"name": "leg", "keep_surplus": true}]}`
+  expect Bill.from_json(misplaced) fails json.Error { path: "assemblies[0].keep_surplus", .. }
+}

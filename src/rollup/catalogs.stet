@@ -55,6 +55,7 @@ spec fn is_renumbered(item: Item, original: Item, order: [u32]) -> Bool {
     and item.prices == original.prices
     and item.steps == original.steps
     and item.lots == original.lots
+    and item.keep_surplus == original.keep_surplus
     and item.inputs.size == original.inputs.size
     and every at, input in item.inputs {
       input.item < order.size
@@ -94,6 +95,7 @@ fn with_positions(original: Item, positions: [Size]) -> Item {
     and result.prices == original.prices
     and result.steps == original.steps
     and result.lots == original.lots
+    and result.keep_surplus == original.keep_surplus
   claim result.inputs.size == original.inputs.size and every at, input in original.inputs {
     input.item < positions.size
       and result.inputs[at] == Input { ..input, item: positions[input.item] }

@@ -103,12 +103,18 @@ pub fn of_work(minutes: Minutes, center: WorkCenter) -> Cost? {
   Cost.of(0, Money.units(labor), Money.units(overhead))
 }
 
-// Quantities are in millionths too.
+// What a quantity costs at a rate, in cents. Both are given in millionths.
+pub spec fn cents_of_quantity(quantity: Int, rate: Int) -> Int {
+  claim if quantity >= 0 and rate >= 0 { result >= 0 }
+
+  nearest_cents(quantity * rate, 1_000_000 * 1_000_000)
+}
+
 const quantity_rate_units_per_cent = 10_000_000_000
 
 // Returns what `quantity` costs at `rate` for each unit, or none if that's too large to hold.
 pub fn of_quantity(quantity: Quantity, rate: Rate) -> Money? {
-  spec exact = nearest_cents(quantity.units * rate.units, 1_000_000 * 1_000_000)
+  spec exact = cents_of_quantity(quantity.units, rate.units)
 
   claim if result is some(amount) { amount.units == exact } else { exact > most_cents }
   claim if result is some(amount) {

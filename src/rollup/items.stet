@@ -16,6 +16,7 @@ pub data Item {
   steps: List<Step>,
   inputs: List<Input>,
   lots: List<Lot>,
+  keep_surplus: Bool = false,
 }
   where prices is none or (steps.is_empty() and inputs.is_empty()),
     every input in inputs { input.step <= steps.size }
@@ -40,6 +41,7 @@ spec fn lots_of(name: Str, stock: [Lot]) -> [Lot] { stock.filter(lot => lot.part
 pub spec fn is_purchased_item(item: Item, part: PurchasedPart, bill: Bill) -> Bool {
   item.name == part.name
     and item.prices == part.prices
+    and item.keep_surplus == part.keep_surplus
     and item.steps.is_empty()
     and item.inputs.is_empty()
     and item.lots == lots_of(part.name, bill.stock)
@@ -64,6 +66,7 @@ pub spec fn is_assembly_item(item: Item, assembly: Assembly, bill: Bill, names: 
 
   item.name == name
     and item.prices is none
+    and not item.keep_surplus
     and has_its_operations
     and has_its_components
     and item.lots == lots_of(name, bill.stock)
@@ -223,6 +226,7 @@ fn purchased_item(part: PurchasedPart, stock: Map<Text, List<Lot>>, bill: ProofO
     steps: [],
     inputs: [],
     lots: stock.get(part.name) else [],
+    keep_surplus: part.keep_surplus,
   }
 }
 

@@ -28,7 +28,7 @@ spec fn lot_cents(lot: Lot, quantity: Int, heading: Heading) -> Int {
     :overhead => lot.overhead
   }
 
-  costs.nearest_cents(quantity * rate.units, 1_000_000 * 1_000_000)
+  costs.cents_of_quantity(quantity, rate.units)
 }
 
 // What the first `count` lots charge for what they give.

@@ -42,6 +42,7 @@ fn each_bill(seed: u64) -> Bill { each(random_bill(seed), stocked_bill(seed)) }
 // The lots vary widely in size, so that some run out and some cover a whole assembly.
 fn stocked_bill(seed: u64) -> Bill {
   var rng = random.new(~seed), bill = random_bill(seed)
+  for edit part in bill.purchased { part.keep_surplus = rng.below(2) == 0 }
   for _ in 0..rng.below(12) {
     number = rng.below(8)
     work_limit = if number < 5 { 9 * million } else { 1 }
@@ -136,7 +137,21 @@ fn to_cents(numerator: i128, denominator: i128) -> Money {
   Money.units(Int((200 * numerator + denominator) / (2 * denominator)))
 }
 
-// Adds up all that the shop pays out or takes from stock, with no thought for which assembly it's
+// The supplier is `paid` for `count` units, and the order is `charged` for some or all of them.
+data Bought { count: Int = 0, paid: Money = 0, charged: Money = 0 }
+
+fn Model.bought(self, part: PurchasedPart) -> Bought {
+  needed = @needed(part.name)
+  if needed == 0 { return Bought {} }
+  prices = part.prices.sorted_by(offer => offer.from)
+  offer = prices.last_where(offer => offer.from <= needed) else prices[0]
+  count = max(needed, offer.from)
+  paid = to_cents(i128(count) * offer.price.units, million)
+  used = to_cents(i128(@shortfall(part.name)) * offer.price.units, million * million)
+  Bought { count, paid, charged: if part.keep_surplus { used } else { paid } }
+}
+
+// Adds up all that the order is charged, with no thought for which assembly it's
 // for.
 fn Model.cost(self) -> Cost {
   var material: Money = 0, labor: Money = 0, overhead: Money = 0
@@ -147,13 +162,7 @@ fn Model.cost(self) -> Cost {
     overhead += taken.overhead
   }
 
-  for part in @bill.purchased {
-    needed = @needed(part.name)
-    if needed == 0 { continue }
-    prices = part.prices.sorted_by(offer => offer.from)
-    offer = prices.last_where(offer => offer.from <= needed) else prices[0]
-    material += to_cents(i128(max(needed, offer.from)) * offer.price.units, million)
-  }
+  for part in @bill.purchased { material += @bought(part).charged }
 
   for assembly in @bill.assemblies {
     if @needed(assembly.name) == 0 { continue }
@@ -228,9 +237,12 @@ test "a part's uses add up to its batch or its purchase" (seed: u64, quantity: O
     expect sum(uses.filter(line => line.name == lines[0].name)) == lines[0].cost
   }
 
-  for part in estimate.purchased_parts {
+  for part in model.bill.purchased {
+    bought = model.bought(part)
+    listed = estimate.purchased_parts.filter(other => other.name == part.name)
+    expect listed.sum(other => other.purchase.cost) == bought.paid
     expect sum(uses.filter(line => line.name == part.name))
-      == Cost { material: model.value_taken(part.name).material + part.purchase.cost }
+      == Cost { material: model.value_taken(part.name).material + bought.charged }
   }
 }
 

@@ -1,5 +1,5 @@
 // Buys a part at the supplier's price breaks.
-import ./bills { Count, PriceBreak, PriceBreaks }
+import ./bills { Count, PriceBreak, PriceBreaks, Quantity }
 import ./costs { Money }
 
 pub data Purchase { quantity: Count, price_break: PriceBreak, cost: Money }
@@ -25,10 +25,23 @@ pub spec fn is_right_purchase(purchase: Purchase, prices: [PriceBreak], needed: 
 pub spec fn cents_to_buy(prices: [PriceBreak], needed: Int) -> Int {
   claim result >= 0
 
+  costs.nearest_cents(units_to_buy(prices, needed) * price_to_pay(prices, needed), 1_000_000)
+}
+
+spec fn units_to_buy(prices: [PriceBreak], needed: Int) -> Int {
+  claim result >= 0
+
   smallest = prices.min_by(offer => offer.from) else return 0
-  quantity = if needed < smallest.from { smallest.from } else { needed }
+  if needed < smallest.from { smallest.from } else { needed }
+}
+
+// The price of each of them, in millionths.
+pub spec fn price_to_pay(prices: [PriceBreak], needed: Int) -> Int {
+  claim result >= 0
+
+  quantity = units_to_buy(prices, needed)
   earned = prices.filter(offer => offer.from <= quantity).max_by(offer => offer.from) else return 0
-  costs.nearest_cents(quantity * earned.price.units, 1_000_000)
+  earned.price.units
 }
 
 const rate_units_per_cent = 10_000
@@ -38,6 +51,10 @@ const rate_units_per_cent = 10_000
 pub fn buy(prices: PriceBreaks, needed: Count) -> Purchase? {
   claim if result is some(purchase) { is_right_purchase(purchase, prices, needed) }
   claim if result is some(purchase) { purchase.cost.units == cents_to_buy(prices, needed) }
+  claim if result is some(purchase) {
+    purchase.price_break.price.units == price_to_pay(prices, needed)
+  }
+
   claim (result is none) == (cents_to_buy(prices, needed) > costs.most_cents)
 
   smallest = prices.min_by(offer => offer.from) else never
@@ -46,4 +63,15 @@ pub fn buy(prices: PriceBreaks, needed: Count) -> Purchase? {
     prices.filter(offer => offer.from <= quantity).max_by(offer => offer.from) else never
   cents = try quantity.mul_div(price_break.price.units, rate_units_per_cent, :half_up)
   Purchase { quantity, price_break, cost: Money.units(cents) }
+}
+
+// Returns what's left of a purchase's cost, once the order has paid for the part that it `used`.
+pub fn surplus_value(purchase: Purchase, used: Quantity) -> Money {
+  spec price = purchase.price_break.price.units
+
+  proved require used.units <= purchase.quantity * 1_000_000
+  proved require costs.is_nearest_cent(purchase.cost, purchase.quantity * price, 1_000_000)
+  claim result.units == purchase.cost.units - costs.cents_of_quantity(used.units, price)
+
+  purchase.cost - (costs.of_quantity(used, purchase.price_break.price) else never)
 }

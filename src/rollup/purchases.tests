@@ -29,3 +29,9 @@ test "a higher break applies even if it's dearer" {
 test "a cost that's too large to hold is refused" {
   expect buy(bolt_prices, Int.max_value()) is none
 }
+
+test "the order's part of a purchase is rounded, and the surplus gets the rest" {
+  tape = buy([PriceBreak { from: 1, price: 3.35 }], 1) else panic("it fits")
+  expect surplus_value(tape, 0.5) == 1.67
+  expect surplus_value(tape, 1) == 0 and surplus_value(tape, 0.000001) == 3.35
+}
