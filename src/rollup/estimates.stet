@@ -7,6 +7,7 @@ import ./costs { all_cents, Cost }
 import ./outlines { Line, lines_for, shared_lines }
 import ./problems { Problem }
 import ./purchases { Purchase }
+import ./shelves { StockedPart, has_too_much_stock, is_stock_list, stocked_parts }
 import ./totals
 
 pub type UnitCost = Decimal(4)
@@ -19,6 +20,7 @@ pub data Estimate {
   breakdown: List<Line>,  // The first line is the product's.
   shared_assemblies: List<List<Line>>,  // a breakdown for each assembly that has several uses
   purchased_parts: List<PartToBuy>,  // in order of name
+  stocked_parts: List<StockedPart> = [],  // in order of name
 }
 
 // `needed` is the part's shortfall: its combined quantity, less what's taken from stock.
@@ -45,6 +47,7 @@ spec fn shows(found: Estimate, costing: Costing) -> Bool {
     and found.breakdown == lines_for(costing, 0, 0)
     and found.shared_assemblies == shared_lines(costing, costing.jobs.size)
     and is_shopping_list(found.purchased_parts, costing)
+    and is_stock_list(found.stocked_parts, costing)
 }
 
 // In hundredths of a cent.
@@ -78,7 +81,8 @@ pub spec fn is_too_large(bill: Bill, product: Str, quantity: Int) -> Bool {
     is_catalog_of(catalog, bill, product) and costings.is_too_large(catalog, quantity)
   })
     or any costing: Costing {
-      is_for_order(costing, bill, product, quantity) and unit_cost_of(costing) > Int.max_value()
+      is_for_order(costing, bill, product, quantity)
+        and (unit_cost_of(costing) > Int.max_value() or has_too_much_stock(costing))
     }
 }
 
@@ -89,11 +93,12 @@ internal fn Estimate.of(bill: Bill, product: Str, quantity: OrderQuantity) -> Es
   }
 
   costing = Costing.of(Catalog.of(bill, product), quantity)
-  gather(costing) else fail :too_large(product)
+  gather(costing, stocked_parts(costing)) else fail :too_large(product)
 }
 
 // Returns none if the cost of each is too large to hold.
-fn gather(costing: Costing) -> Estimate? {
+fn gather(costing: Costing, take stock: List<StockedPart>) -> Estimate? {
+  proved require is_stock_list(stock, costing)
   claim (result is none) == (unit_cost_of(costing) > Int.max_value())
   claim if result is some(found) { shows(found, costing) and adds_up(found) }
   claim if result is some(found) {
@@ -112,6 +117,7 @@ fn gather(costing: Costing) -> Estimate? {
     breakdown: layout.product(),
     shared_assemblies: layout.shared_assemblies(),
     purchased_parts: parts_to_buy(costing),
+    stocked_parts: stock,
   }
 }
 

@@ -54,6 +54,20 @@ pub spec fn cents_to_take(lots: [Lot], taken: Int) -> Int {
     + charges(lots, lots.size, taken, :overhead)
 }
 
+// Returns all that the lots hold, or none if that's too large for one quantity.
+pub fn on_hand(lots: [Lot]) -> Quantity? {
+  claim if result is some(total) { total.units == held(lots) } else { held(lots) > Int.max_value() }
+
+  var total: Quantity = 0
+  for at, lot in lots {
+    invariant total.units == held(lots[..at])
+
+    total = try total.checked_add(lot.quantity)
+  }
+
+  total
+}
+
 // Returns as much of `wanted` as the lots hold.
 pub fn available(lots: [Lot], wanted: Quantity) -> Quantity {
   claim result.units == min(wanted.units, held(lots))

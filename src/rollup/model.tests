@@ -3,7 +3,7 @@
 import random
 import ./rollup {
   Assembly, Bill, Component, Cost, Estimate, Line, Lot, Minutes, Money, Operation, PriceBreak,
-  Purchase, PurchasedPart, Quantity, Rate, WorkCenter, Yield,
+  Purchase, PurchasedPart, Quantity, Rate, StockedPart, WorkCenter, Yield,
 }
 
 const million = 1_000_000
@@ -213,6 +213,48 @@ test "costs and quantities match the model" (seed: u64, quantity: Order) {
       .filter(((_, needed)) => needed > 0)
 }
 
+fn Model.stocked_part(self, name: Str) -> StockedPart? {
+  kept = @bill.purchased.first_where(part => part.name == name and part.keep_surplus)
+  if @demand(name) == 0 or (@on_hand(name) == 0 and kept is none) { return none }
+
+  bought = if kept is some(part) { @bought(part) } else { Bought {} }
+  taken = @demand(name) - @shortfall(name)
+  added = if kept is none { 0 } else { bought.count * million - @shortfall(name) }
+  StockedPart {
+    name,
+    on_hand: Quantity.units(@on_hand(name)),
+    taken: Quantity.units(taken),
+    added: Quantity.units(added),
+    left: Quantity.units(@on_hand(name) - taken + added),
+    value_taken: @value_taken(name),
+    value_added: bought.paid - bought.charged,
+  }
+}
+
+test "the stock matches the model" (seed: u64, quantity: Order) {
+  model = Model { bill: each_bill(seed), quantity }
+  names = List.filled_by(8, number => "part {number}")
+  expect rollup.estimate(model.bill, "part 0", quantity).stocked_parts
+    == names.filter_map(name => model.stocked_part(name))
+}
+
+test "the cost is the purchases and work, plus the value taken, less the value added" (
+  seed: u64,
+  quantity: Order,
+) {
+  estimate = rollup.estimate(each_bill(seed), "part 0", quantity)
+  stock = estimate.stocked_parts
+  paid = estimate.purchased_parts.sum(part => part.purchase.cost)
+  work = sum(all_lines(estimate).filter(line => line.kind is :setup(_) | :run(_, _, _)))
+  expect estimate.cost == Cost {
+    material: paid
+      + stock.sum(part => part.value_taken.material)
+      - stock.sum(part => part.value_added),
+    labor: work.labor + stock.sum(part => part.value_taken.labor),
+    overhead: work.overhead + stock.sum(part => part.value_taken.overhead),
+  }
+}
+
 test "each assembly's line is the sum of the lines under it" (seed: u64, quantity: Order) {
   estimate = rollup.estimate(each_bill(seed), "part 0", quantity)
   expect estimate.breakdown[0].cost == estimate.cost
@@ -289,7 +331,7 @@ fn row_for(line: Line) -> Row {
   Row { indent: 2 * line.depth, label: line.name + note, numbers: counts + amounts }
 }
 
-test "the report prints every line and purchase, with its exact figures" (
+test "the report prints every line, purchase and stocked part, with its exact figures" (
   seed: u64,
   quantity: Order,
 ) {
@@ -306,6 +348,12 @@ test "the report prints every line and purchase, with its exact figures" (
     Row { indent: 0, label: part.name, numbers }
   })
 
+  stock = estimate.stocked_parts.map(part => {
+    quantities = [part.on_hand, part.taken, part.added, part.left].map(amount => amount.units)
+    values = [part.value_taken.total(), part.value_added].map(amount => amount.units * 10_000)
+    Row { indent: 0, label: part.name, numbers: quantities + values }
+  })
+
   totals: List<Row> = [
     Row {
       indent: 0,
@@ -318,6 +366,6 @@ test "the report prints every line and purchase, with its exact figures" (
   report = rollup.report(estimate)
   rows = report.lines().filter(row => not row.is_blank()).map(row => read_row(row))
   expect rows.filter(row => not row.numbers.is_empty())
-    == all_lines(estimate).map(row_for) + purchases + totals
+    == all_lines(estimate).map(row_for) + purchases + stock + totals
   expect report.count("Shared batch, included above:") == estimate.shared_assemblies.size
 }

@@ -65,6 +65,17 @@ pub fn buy(prices: PriceBreaks, needed: Count) -> Purchase? {
   Purchase { quantity, price_break, cost: Money.units(cents) }
 }
 
+// Returns what's left of a purchase once the order has `used` some, or none if that's too large to
+// hold.
+pub fn surplus_quantity(purchase: Purchase, used: Quantity) -> Quantity? {
+  spec exact = purchase.quantity * 1_000_000 - used.units
+
+  proved require exact >= 0
+  claim if result is some(left) { left.units == exact } else { exact > Int.max_value() }
+
+  Quantity.units(try Int.of(i128(purchase.quantity) * 1_000_000 - used.units))
+}
+
 // Returns what's left of a purchase's cost, once the order has paid for the part that it `used`.
 pub fn surplus_value(purchase: Purchase, used: Quantity) -> Money {
   spec price = purchase.price_break.price.units

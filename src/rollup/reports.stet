@@ -3,11 +3,13 @@ import unicode { Align }
 import ./bills { Rate }
 import ./estimates { Estimate, PartToBuy }
 import ./outlines { Line }
+import ./shelves { StockedPart }
 
 pub fn report(estimate: Estimate) -> Text {
   sections = [
     breakdown_table(estimate),
     purchase_table(estimate.purchased_parts),
+    stock_table(estimate.stocked_parts),
     summary(estimate),
   ]
   sections.filter(section => not section.is_empty()).join("\n")
@@ -57,6 +59,27 @@ fn purchase_table(parts: [PartToBuy]) -> Text {
       "{purchase.price_break.from.with_commas()}+",
       price(purchase.price_break.price),
       purchase.cost.text().with_commas(),
+    ])
+  }
+
+  aligned(rows)
+}
+
+fn stock_table(parts: [StockedPart]) -> Text {
+  if parts.is_empty() { return "" }
+
+  var rows: List<List<Text>> = [
+    ["Stock", "On hand", "Taken", "Added", "Left", "Value taken", "Value added"],
+  ]
+  for part in parts {
+    rows.push([
+      label(part.name),
+      number(part.on_hand),
+      number(part.taken),
+      number(part.added),
+      number(part.left),
+      part.value_taken.total().text().with_commas(),
+      part.value_added.text().with_commas(),
     ])
   }
 

@@ -104,6 +104,14 @@ test "a row's margin shows its level, whatever its name" (picks: List<u8>, rest:
   expect margin(rows[12]) == 0  // the purchase
 }
 
+test "a padded name is quoted in the table of stock too" {
+  source = bill([part(" 7", 1)], [], [samples.lot(" 7", 2, 1)])
+  expect report(Estimate.of(source, " 7", 1)).lines()[3..5] == [
+    `Stock  On hand  Taken  Added  Left  Value taken  Value added`,
+    `" 7"         2      1      0     1         1.00         0.00`,
+  ]
+}
+
 test "a price has at least its cents" {
   expect [price(0), price(1200), price(0.5), price(0.000125)]
     == ["0.00", "1,200.00", "0.50", "0.000125"]

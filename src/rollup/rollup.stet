@@ -14,6 +14,7 @@ import ./outlines
 import ./problems
 import ./purchases
 import ./reports
+import ./shelves
 
 // Returns what it costs to deliver `quantity` good units of `product`, which can be any part in the
 // bill. Each part comes first from the bill's stock, and the rest is made or bought in one batch.
@@ -44,7 +45,7 @@ pub fn estimate(bill: Bill, product: Str, quantity: OrderQuantity) -> Estimate f
   Estimate.of(bill, product, quantity)
 }
 
-// Returns the breakdown, the parts to buy and the cost as plain-text tables.
+// Returns the breakdown, the parts to buy, the stock and the cost as plain-text tables.
 pub fn report(found: Estimate) -> Text { reports.report(found) }
 
 // What goes in.
@@ -69,6 +70,7 @@ pub type Yield = bills.Yield
 pub type Estimate = estimates.Estimate
 pub type PartToBuy = estimates.PartToBuy
 pub type Purchase = purchases.Purchase
+pub type StockedPart = shelves.StockedPart
 pub type Line = outlines.Line
 pub type LineKind = outlines.LineKind
 pub type Cost = costs.Cost
