@@ -96,3 +96,21 @@ awk -v count=200000 '
     print "]}"
   }' > long.json
 expect_quick_total "every list long" 850,000.00
+
+# The top takes two of each of many parts, and as many bolts. Each part has one in stock at 0.50, and
+# keeps nine of the ten that are bought at 1.00. Each bolt is a lot of its own, at 0.25.
+awk -v count=200000 'BEGIN {
+  printf "{\"purchased\": [{\"name\": \"bolt\", \"prices\": [{\"from\": 1, \"price\": 1}]}"
+  for (i = 0; i < count; i++)
+    printf ",{\"name\": \"p%d\", \"prices\": [{\"from\": 10, \"price\": 1}], \"keep_surplus\": true}\n", i
+  print "], \"assemblies\": [{\"name\": \"top\", \"components\": ["
+  for (i = 0; i < count; i++)
+    printf "%s{\"part\": \"p%d\", \"quantity\": 2}, {\"part\": \"bolt\", \"quantity\": 1}\n", i ? "," : "", i
+  print "]}], \"stock\": ["
+  for (i = 0; i < count; i++) {
+    printf "%s{\"part\": \"p%d\", \"quantity\": 1, \"material\": 0.5},", i ? "," : "", i
+    print "{\"part\": \"bolt\", \"quantity\": 1, \"material\": 0.25}"
+  }
+  print "]}"
+}' > long.json
+expect_quick_total "many lots" 350,000.00

@@ -1,7 +1,9 @@
 // Tries each limit in NOTES.md from both sides: the last order that fits gets the right answer, and
 // the next is refused. The numbers are written out, so that they can't follow a change in the code.
-import ./rollup { Bill, Cost, Minutes, Operation, Quantity, Rate, estimate }
-import ./samples { assembly, bill, component, operation, part }
+import ./rollup {
+  Bill, Cost, Count, Minutes, Operation, PriceBreak, PurchasedPart, Quantity, Rate, estimate,
+}
+import ./samples { assembly, bill, component, lot, operation, part }
 
 test "an order can be as large as a combined quantity" {
   rods = bill([part("rod", 1)], [])
@@ -94,4 +96,65 @@ test "one unit can cost a hundredth of the largest amount" {
 
 test "a part that the order doesn't need can't make it too large" {
   expect estimate(crowns(9_000_000_000_000, 2), "box", 1000).cost == Cost { material: 2000 }
+}
+
+fn with_rods_on_hand(extra: Quantity) -> Bill {
+  Bill { ..with_rods([1]), stock: [lot("rod", 9_223_372_036_854, 1_000_000), lot("rod", extra, 1)] }
+}
+
+test "a part's lots can add up to the largest quantity, whatever they're worth" {
+  expect estimate(with_rods_on_hand(0.775807), "top", 1).stocked_parts[0].on_hand
+    == 9_223_372_036_854.775807
+  expect estimate(with_rods_on_hand(0.775808), "top", 1) fails :too_large("rod")
+}
+
+fn with_kept_rods(used: Quantity, minimum: Count, price: Rate) -> Bill {
+  rod = PurchasedPart {
+    name: "rod",
+    prices: [PriceBreak { from: minimum, price }],
+    keep_surplus: true,
+  }
+
+  Bill { ..with_rods([used]), purchased: [rod] }
+}
+
+test "the largest quantity can be added, from a purchase that's larger still" {
+  rods = estimate(with_kept_rods(0.224193, 9_223_372_036_855, 1), "top", 1).stocked_parts[0]
+  expect rods.added == 9_223_372_036_854.775807 and rods.left == rods.added
+  expect estimate(with_kept_rods(0.224192, 9_223_372_036_855, 1), "top", 1) fails :too_large("rod")
+}
+
+test "what the supplier is paid has to fit, even if the surplus is kept" {
+  found = estimate(with_kept_rods(1, 649_657, 141_972_949_369.51), "top", 1)
+  expect found.cost == Cost { material: 141_972_949_369.51 }
+  expect found.stocked_parts[0].value_added == 92_233_578_395_598_388.56
+  expect estimate(with_kept_rods(1, 649_657, 141_972_949_369.510001), "top", 1) fails :too_large(
+    "rod"
+  )
+}
+
+test "the value added doesn't count toward the batch's limit" {
+  stocked = Bill { ..with_kept_rods(2, 649_657, 141_972_949_369.51), stock: [lot("rod", 1, 5)] }
+  expect estimate(stocked, "top", 1).cost == Cost { material: 141_972_949_374.51 }
+}
+
+test "the value taken can be the largest amount, under all three headings together" {
+  var stocked = Bill { ..with_rods([1]), stock: [lot("top", 649_657, 141_972_949_367.51, 1, 1)] }
+  expect estimate(stocked, "top", 649_657).cost.total() == 92_233_720_368_547_758.07
+
+  stocked.stock[0].overhead = 1.000001
+  expect estimate(stocked, "top", 649_657) fails :too_large("top")
+}
+
+test "nothing under an assembly that isn't made can make the order too large" {
+  most: Quantity = 9_223_372_036_854
+  top = assembly(
+    "top",
+    [component("gem", most)],
+    [operation("set", run: 9_223_372_036_854, yield: 0.000001)],
+  )
+  stock = [lot("top", 5, 1), lot("gem", most, 1), lot("gem", most, 1)]
+  source = bill([part("gem", 1_000_000_000)], [top], stock)
+  expect estimate(source, "top", 5).cost == Cost { material: 5 }
+  expect estimate(source, "top", 6) fails :too_large("top")
 }
