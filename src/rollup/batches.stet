@@ -169,13 +169,19 @@ fn cost_step(step: Step, started: Count) -> Work? {
   }
 }
 
+// Whether `job` has a count for each step, and its good units cover its shortfall.
+pub spec fn is_workable(job: Job, item: Item) -> Bool {
+  job.flow.size == item.steps.size + 1 and short_by(job) <= job.flow[item.steps.size] * 1_000_000
+}
+
 // Returns none if the cost is too large to hold.
 fn cost_job(item: Item, job: Job, take shares: List<Cost>) -> Batch? {
-  require job.flow.size == item.steps.size + 1, shares.size == job.draws.size
+  proved require is_workable(job, item), shares.size == job.draws.size
   claim if result is some(batch) {
     is_right_batch(batch, item, job) and batch.shares == old shares
   }
 
+  claim if job.demand == 0 and result is some(batch) { all_cents(batch.cost) == 0 }
   claim if is_oversized(item, job) {
     result is none
   } else {
@@ -336,7 +342,7 @@ pub spec fn is_all_charged(jobs: [Job], batches: [Batch]) -> Bool {
 pub fn roll_up(catalog: Catalog, jobs: [Job]) -> List<Batch> fails Problem {
   require jobs.size == catalog.items.size
   proved require plans.is_balanced(jobs)
-  proved require every at, job in jobs { job.flow.size == catalog.items[at].steps.size + 1 }
+  proved require every at, job in jobs { is_workable(job, catalog.items[at]) }
   claim if succeeds {
     result.size == jobs.size
       and every at, batch in result { is_right_batch(batch, catalog.items[at], jobs[at]) }
@@ -405,7 +411,16 @@ pub fn roll_up(catalog: Catalog, jobs: [Job]) -> List<Batch> fails Problem {
     prove shares.sum(share => all_cents(share)) + all_pooled(pools)
       == total_outlay(catalog, jobs, position + 1)
     batch = cost_job(item, job, shares) else fail :too_large(item.name)
+    spec others = pools
     pools[position] = Pool.new(batch.cost, job.demand)
+
+    // That pool was empty, so the pools gain just this batch's cost.
+    prove every heading: Heading {
+      pooled(pools, heading) == pooled(others, heading) + cents(batch.cost, heading)
+    }
+
+    // The same goes for their total. The proof takes minutes without this step.
+    prove all_pooled(pools) == all_pooled(others) + all_cents(batch.cost)
     batches[position] = batch
   }
 

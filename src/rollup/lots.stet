@@ -34,6 +34,8 @@ spec fn lot_cents(lot: Lot, quantity: Int, heading: Heading) -> Int {
 // What the first `count` lots charge for what they give.
 spec fn charges(lots: [Lot], count: Int, taken: Int, heading: Heading) -> Int {
   require 0 <= count <= lots.size
+  claim result >= 0
+  claim if taken == 0 { result == 0 }
 
   range_list(0, count).sum(at => lot_cents(lots[at], given(lots, at, taken), heading))
 }

@@ -1,6 +1,6 @@
 // Shares out the cost of a batch among its uses, without losing or adding a cent.
 import ./bills { Quantity }
-import ./costs { cents, Cost, Heading, Money }
+import ./costs { all_cents, cents, Cost, Heading, Money }
 
 // A batch of `quantity` that cost `cost`. What's `left` of it is still `worth` its part of that,
 // rounded down. A use pays the fall in worth, so rounding errors never build up. A part that the
@@ -20,7 +20,7 @@ pub type Pool {
   }
 
 pub fn Pool.new(cost: Cost, quantity: Quantity) -> Pool {
-  require quantity > 0 or cost.total() == 0
+  proved require quantity > 0 or all_cents(cost) == 0
 
   Pool { cost, quantity, left: quantity, worth: cost }
 }

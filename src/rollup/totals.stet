@@ -4,7 +4,7 @@ import ./costings { Costing }
 import ./costs { cents, Heading }
 import ./outlines {
   Line, component_lines, lines_for, operation_lines, own_line, share_line, shared_lines, step_lines,
-  use_count, uses_in,
+  stock_lines, use_count, uses_in,
 }
 import ./plans { Draw, Job, drawn, drawn_by }
 
@@ -75,20 +75,35 @@ proof fn part_adds_up(costing: Costing, position: Int, depth: Int) {
 
   batch = costing.batches[position]
   uses = costing.jobs[position].draws.size
-  steps = costing.catalog.items[position].steps.size
+  steps = batch.work.size
+  stock = stock_lines(costing, position, depth)
   components = component_lines(costing, position, depth, uses)
   operations = operation_lines(costing, position, depth, steps)
+  stock_adds_up(costing, position, depth)
   components_add_up(costing, position, depth, uses)
   operations_add_up(costing, position, depth, steps)
-  sections_join(components, operations, depth + 1)
+  sections_join(stock, components, depth + 1)
+  sections_join(stock + components, operations, depth + 1)
   prove batch.shares[..uses] == batch.shares and batch.work[..steps] == batch.work
   prove if costing.catalog.items[position].prices is none {
     every heading: Heading {
-      sum_at(depth + 1, components + operations, heading) == cents(batch.cost, heading)
+      sum_at(depth + 1, stock + components + operations, heading) == cents(batch.cost, heading)
     }
   }
 
-  heading_a_section(own_line(costing, position, depth), components + operations)
+  heading_a_section(own_line(costing, position, depth), stock + components + operations)
+}
+
+// An assembly that takes nothing from stock has no line for it, and is charged nothing for it.
+proof fn stock_adds_up(costing: Costing, position: Int, depth: Int) {
+  require 0 <= depth <= position < costing.jobs.size
+  claim is_section(stock_lines(costing, position, depth), depth + 1)
+  claim if costing.catalog.items[position].prices is none {
+    every heading: Heading {
+      sum_at(depth + 1, stock_lines(costing, position, depth), heading)
+        == cents(costing.batches[position].value_taken, heading)
+    }
+  }
 }
 
 proof fn components_add_up(costing: Costing, position: Int, depth: Int, count: Int) {
@@ -117,7 +132,7 @@ proof fn components_add_up(costing: Costing, position: Int, depth: Int, count: I
 
 proof fn operations_add_up(costing: Costing, position: Int, depth: Int, count: Int) {
   require 0 <= depth <= position < costing.jobs.size,
-    0 <= count <= costing.catalog.items[position].steps.size
+    0 <= count <= costing.batches[position].work.size
   claim is_section(operation_lines(costing, position, depth, count), depth + 1)
   claim every heading: Heading {
     sum_at(depth + 1, operation_lines(costing, position, depth, count), heading)
@@ -139,8 +154,7 @@ proof fn operations_add_up(costing: Costing, position: Int, depth: Int, count: I
 
 // A setup that takes no time has no line, and costs nothing.
 proof fn step_adds_up(costing: Costing, position: Int, depth: Int, at: Int) {
-  require 0 <= depth <= position < costing.jobs.size,
-    0 <= at < costing.catalog.items[position].steps.size
+  require 0 <= depth <= position < costing.jobs.size, 0 <= at < costing.batches[position].work.size
   claim is_section(step_lines(costing, position, depth, at), depth + 1)
   claim every heading: Heading {
     work = costing.batches[position].work[at]
