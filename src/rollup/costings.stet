@@ -5,11 +5,13 @@ import ./batches {
 import ./bills { OrderQuantity }
 import ./catalogs { Catalog }
 import ./costs { cents, Heading }
-import ./plans { Job, can_be_planned, has_safe_starts, is_right_plan }
+import ./items { Item }
+import ./lots
+import ./plans { Job, can_be_planned, has_safe_starts, is_right_job, is_right_plan }
 import ./problems { Problem }
 
 // A job and a batch for each of the catalog's items, in the same order. Every Costing keeps rules 1
-// to 4 of NOTES.md, so whatever is read from one is a proved figure.
+// to 4 and 8 of NOTES.md, so whatever is read from one is a proved figure.
 pub type Costing {
   pub readonly catalog: Catalog,
   pub readonly quantity: OrderQuantity,
@@ -26,12 +28,30 @@ pub type Costing {
     is_right_batch(batch, @catalog.items[at], @jobs[at])
       and pays_fair_shares(batch, @jobs[at], @batches, @jobs)
   }
-  // A part's uses add up to its own batch or purchase, to the cent.
+  // Stock is never counted twice or passed over.
+  claim every at, batch in @batches { is_stock_respected(@catalog.items[at], @jobs[at], batch) }
+  // A part's uses add up to its whole charge, to the cent.
   claim is_all_charged(@jobs, @batches)
   // Every cent reaches the product once, under its own heading.
   claim every heading: Heading {
     cents(@batches[0].cost, heading) == @batches.sum(batch => spent(batch, heading))
   }
+
+// Whether no lot is overdrawn, nothing is made or bought unless the lots are all used up and
+// still fall short, and the part's uses are all covered.
+spec fn is_stock_respected(item: Item, job: Job, batch: Batch) -> Bool {
+  opaque
+  does_nothing = batch.purchase is none
+    and batch.work.is_empty()
+    and job.draws.is_empty()
+    and every count in job.flow { count == 0 }
+
+  new_units = batch.purchase?.quantity else job.flow[job.flow.size - 1]
+  lots.can_give(item.lots, job.taken.units)
+    and (does_nothing or lots.are_used_up(item.lots, job.taken.units))
+    and (does_nothing or lots.held(item.lots) < job.demand.units)
+    and job.taken.units + new_units * 1_000_000 >= job.demand.units
+}
 
 // Whether the right quantities, or the right times and costs, are too large to hold.
 pub spec fn is_too_large(catalog: Catalog, quantity: Int) -> Bool {
@@ -55,5 +75,16 @@ pub fn Costing.of(take catalog: Catalog, quantity: OrderQuantity) -> Costing fai
   }
 
   costed = roll_up(catalog, jobs)
+  prove every at, batch in costed { is_stock_respected(catalog.items[at], jobs[at], batch) } by {
+    right_batch_respects_stock(catalog.items[at], jobs[at], batch)
+  }
+
   Costing { catalog, quantity, jobs, batches: costed }
+}
+
+proof fn right_batch_respects_stock(item: Item, job: Job, batch: Batch) {
+  require is_right_job(job, item), is_right_batch(batch, item, job)
+  claim is_stock_respected(item, job, batch)
+
+  lots.nothing_is_given_twice(item.lots, job.taken.units)
 }

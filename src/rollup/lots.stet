@@ -18,6 +18,22 @@ pub spec fn given(lots: [Lot], at: Int, taken: Int) -> Int {
   min(max(taken - held(lots[..at]), 0), lots[at].quantity.units)
 }
 
+// Whether the lots give just `taken` between them, and none gives more than it holds.
+pub spec fn can_give(lots: [Lot], taken: Int) -> Bool {
+  given_by_first(lots, lots.size, taken) == taken
+    and every at, lot in lots { given(lots, at, taken) <= lot.quantity.units }
+}
+
+spec fn given_by_first(lots: [Lot], count: Int, taken: Int) -> Int {
+  require 0 <= count <= lots.size
+
+  range_list(0, count).sum(at => given(lots, at, taken))
+}
+
+pub spec fn are_used_up(lots: [Lot], taken: Int) -> Bool {
+  every at, lot in lots { given(lots, at, taken) == lot.quantity.units }
+}
+
 // What that many millionths of a lot cost under one heading, in cents, however much that is.
 spec fn lot_cents(lot: Lot, quantity: Int, heading: Heading) -> Int {
   claim if quantity >= 0 { result >= 0 }
@@ -116,4 +132,21 @@ fn charge(lot: Lot, quantity: Quantity) -> Cost? {
     try costs.of_quantity(quantity, lot.labor),
     try costs.of_quantity(quantity, lot.overhead),
   )
+}
+
+pub proof fn nothing_is_given_twice(lots: [Lot], taken: Int) {
+  require 0 <= taken <= held(lots)
+  claim can_give(lots, taken)
+  claim if taken == held(lots) { are_used_up(lots, taken) }
+
+  first_lots_give_what_they_can(lots, lots.size, taken)
+  prove every at, lot in lots { held(lots[..at]) + lot.quantity.units <= held(lots) }
+}
+
+proof fn first_lots_give_what_they_can(lots: [Lot], count: Int, taken: Int) {
+  require 0 <= count <= lots.size, taken >= 0
+  decreases count
+  claim given_by_first(lots, count, taken) == min(taken, held(lots[..count]))
+
+  if count > 0 { first_lots_give_what_they_can(lots, count - 1, taken) }
 }

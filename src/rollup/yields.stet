@@ -7,6 +7,8 @@ const whole_unit = 1_000_000  // A requirement is counted in millionths of a uni
 // The millionths of a unit that the first of a run of operations requires, for `good` units to
 // leave the last.
 spec fn requirement(good: Int, yields: [Yield]) -> Int {
+  claim if good == 0 { result == 0 }
+
   first = yields.first() else return good * 1_000_000
   (requirement(good, yields[1..]) * 1_000_000).ceil_div(first.units)
 }
