@@ -2,7 +2,8 @@
 
 A library that works out what a batch of a manufactured product will cost, and a small command that
 drives it. It works backward through the yields to the whole quantities that must be started, and
-then forward to add up material, labor and overhead, which stay separate at every level.
+then forward to add up material, labor and overhead, which stay separate at every level. It
+uses what's in stock first, and can put a purchase's surplus back on the shelf.
 
 ## The command
 
@@ -45,7 +46,7 @@ Each assembly's line is the sum of the lines one level under it. An assembly wit
 the wheel, is made in one batch: each use shows its share, and the batch is broken down once, below.
 Neither use of the bolt reaches 1,500, but together they earn that break.
 
-An assembly's combined quantity is rounded up to whole good units. Working back from those, each
+What's to be made of an assembly is rounded up to whole good units. Working back from those, each
 operation's *requirement* is the next one's divided by its own yield, and rounded up to six places.
 It starts its requirement rounded up to a whole number. So 3 good units through yields of 0.75 and
 then 0.8 require 3.75 at the second operation, which starts 4, and 5 at the first, which starts 5.
@@ -58,20 +59,62 @@ for a wrong command line or a file that can't be read, and 3 if output was lost.
     rollup: an assembly contains itself: "frame" -> "wheel" -> "frame"
 
 ## The bill
-A bill is JSON, as in [examples/cart.json](examples/cart.json). It has three lists, whose entries
+A bill is JSON, as in [examples/cart.json](examples/cart.json). It has four lists, whose entries
 refer to each other by name. Numbers may have up to six decimal places.
 
 | Entry | Fields |
 |-|-|
 | `work_centers` | `name`, and a `labor_rate` and an `overhead_rate` for each hour of setup or running |
-| `purchased` | `name` and `prices`. Each has a whole quantity `from`, and the `price` of every unit when at least that many are bought. The smallest `from` is the minimum order |
+| `purchased` | `name` and `prices`. Each has a whole quantity `from`, and the `price` of every unit when at least that many are bought. The smallest `from` is the minimum order. Optionally `keep_surplus` (default false) |
 | `assemblies` | `name`, `components`, and `operations` in the order that they're done |
 | a component | `part`, the `quantity` for each unit, and optionally the `operation` that adds it, which is otherwise the first |
 | an operation | `name`, `work_center`, `setup_minutes` for the batch (default 0), `run_minutes` for each unit started (default 0), and `yield`, the fraction that comes out good (default 1) |
+| `stock` | Optional. Each lot has a `part`, a `quantity` above 0, and the cost of one unit: `material`, and for an assembly `labor` and `overhead` (default 0) |
 
 A quantity is taken as written. Write "six to a sheet" rounded down, as `0.166666`, which buys the
 right number of sheets for up to 250,000 units, counting those that are started and then scrapped.
 At `0.166667`, six units would buy two sheets.
+
+## Stock
+A part's combined quantity, even the product's own, comes first from its lots, in the order listed.
+Only the *shortfall* is made or bought, so rounding up, yields, the minimum order and the price break
+all apply to that. With no shortfall there's no minimum order, no setup and no components.
+
+[examples/leg.json](examples/leg.json) turns a leg from half a dowel, and has these lines:
+
+```json
+"purchased": [{"name": "dowel", "prices": [{"from": 50, "price": 2}], "keep_surplus": true}],
+"stock": [
+  {"part": "leg", "quantity": 10, "material": 1.10, "labor": 1, "overhead": 1.50},
+  {"part": "dowel", "quantity": 4.5, "material": 1.80}
+]
+```
+
+`tmp/rollup examples/leg.json leg 40` prints:
+
+    Item                Needed  Started  Material  Labor  Overhead   Total
+    leg                     40       34     44.10  44.00     66.00  154.10
+      from stock            10              11.00  10.00     15.00   36.00
+      dowel                 17              33.10   0.00      0.00   33.10
+      turn: 2 min each      30       34      0.00  34.00     51.00   85.00
+
+    Purchased part  Needed  Bought  Break  Price    Cost
+    dowel             12.5      50    50+   2.00  100.00
+
+    Stock  On hand  Taken  Added  Left  Value taken  Value added
+    dowel      4.5    4.5   37.5  37.5         8.10        75.00
+    leg         10     10      0     0        36.00         0.00
+
+    Cost of 40    154.10
+    Cost of each  3.8525
+
+Ten legs are on the shelf, so 30 are made, which takes 34 starts and 17 dowels. Stock gives 4.5 of
+those, for 8.10. The other 12.5 mean buying the minimum of 50, and the supplier is paid 100.00. With
+`keep_surplus`, this order pays 25.00 of that, and 37.5 dowels worth 75.00 are added to stock.
+Without it, the order would pay it all.
+
+The table of stock lists each part that the order needs and that has a lot or keeps its surplus.
+Costing never alters the bill, so update its lots yourself when a job goes ahead.
 
 ## The library
 It's the folder src/rollup, and [rollup.stet](src/rollup/rollup.stet) lists all that it offers. It
@@ -104,6 +147,9 @@ fn main() {
 }
 ```
 
+For stock, give the `Bill` a `stock` of `Lot`s. `estimate.stocked_parts` has the rows of that table,
+with the value taken under each heading, and a `from stock` line has the kind `:from_stock`.
+
 ## What's proved, and what isn't
 The proofs run from the `Bill` that `estimate` is given to the `Estimate` or the refusal that it
 returns, for every bill and order. The claims are in [rollup.stet](src/rollup/rollup.stet), and
@@ -111,30 +157,39 @@ returns, for every bill and order. The claims are in [rollup.stet](src/rollup/ro
 
 These are **proved** of every estimate:
 - It's worked out from the product and just the parts that go into it, with the components,
-  quantities, operations, rates and prices that the bill gives them.
+  quantities, operations, rates, prices and lots that the bill gives them.
 - The number started at each operation is its requirement, as described above, rounded up. Each unit
   that's started at an operation gets its run time, and the components that are added there.
 - That's never too few. Multiplied exactly by the yields of that operation and all later ones in its
   assembly, it's at least the good units needed.
 - It's never more than it would take if only whole good units left each operation.
-- Each part is made or bought for the sum of all its uses, rounded up to a whole number. More is
-  bought only to meet the supplier's minimum, and the price is that of the highest break reached.
+- Each part's lots give as much as they can of the sum of all its uses, in the order listed. None
+  gives more than it holds, and nothing is made, set up or bought while one has something left.
+  What's taken, made and bought covers all the uses. An assembly that isn't made uses nothing.
+- Each part is made or bought for its shortfall, rounded up to a whole number. More is bought only to
+  meet the supplier's minimum, and the price is that of the highest break reached.
 - Each purchase, setup and run is charged to the nearest cent, with scrapped units paid for in full.
-- The product's material, labor and overhead are each exactly the sum of those charges.
+  So is what each lot gives, under each heading.
+- With `keep_surplus`, the order pays the shortfall times the price, to the nearest cent, and the
+  rest of the purchase is added to stock. Without it, nothing is added.
+- The product's material, labor and overhead are each exactly the purchases, setups and runs, plus
+  the value taken, less the value added.
 - Each use of a part pays its share by quantity, to within a cent under each heading, and together
-  its uses pay exactly what its batch or purchase cost.
+  its uses pay exactly its whole charge, stock and new together.
 - The cost of each is the batch's cost divided by the quantity, and rounded up to four places.
 - The breakdowns show those very quantities and costs, and the purchased parts are those very
-  purchases, each once and in order of name.
+  purchases, each once and in order of name. The same goes for the stocked parts, where Left is On
+  hand, less Taken, plus Added.
 - The breakdown begins with the product's cost. In it and in each shared batch, an assembly's line
   is, in each column of money, the sum of the lines one level under it.
 
 These are **proved** of refusals:
 - A bill never gets an estimate if it has a loop, a name that's defined twice or not at all, two
-  prices from one quantity, an empty assembly, or a component whose operation is unclear. That's so
-  even where the product doesn't use the part.
-- If it's refused for a name, a price or an empty assembly, it has the very mistake that's reported.
-  A product is only called unknown if it isn't in the bill.
+  prices from one quantity, an empty assembly, a component whose operation is unclear, or a
+  purchased part's lot with labor or overhead. That's so even where the product doesn't use the
+  part, or stock covers it.
+- If it's refused for a name, a price, a lot or an empty assembly, it has the very mistake that's
+  reported. A product is only called unknown if it isn't in the bill.
 - An order is only refused as too large if a right quantity, time or cost is over its limit in
   [NOTES.md](NOTES.md). So a sound order within the limits is never refused.
 
@@ -156,8 +211,10 @@ These are **only tested**:
 - That 0.166666 buys the right number of sheets, for the smallest orders and the last up to 250,000.
 - That very large bills are costed quickly. The printed tables are only tested to 1,000 levels deep,
   since every row is as wide as the deepest indent: 10,000 levels print 200 MB.
+- That a bill with neither `stock` nor `keep_surplus` prints just what it did before they existed.
 - Adding the library to another project as shown above.
 
-Costs and quantities are also compared with a plain model on random bills, in case a claim is wrong.
+Costs, quantities and stock are also compared with a plain model on random bills, in case a claim is
+wrong.
 
 [NOTES.md](NOTES.md) has the choices that were made where the specification is silent.

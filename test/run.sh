@@ -23,6 +23,9 @@ examples=$(dirname "$0")/../examples
 expect_exit 0 "$PROGRAM" "$examples/cart.json" cart 100
 diff "$examples/cart-100.txt" out
 
+expect_exit 0 "$PROGRAM" "$examples/leg.json" leg 40
+diff "$examples/leg-40.txt" out
+
 sed 's/"part": "tire"/"part": "frame"/' "$examples/cart.json" > looped.json
 expect_exit 1 "$PROGRAM" - cart 100 < looped.json
 expect_text err '"frame" -> "wheel" -> "frame"'
