@@ -77,11 +77,7 @@ pub fn on_hand(lots: [Lot]) -> Quantity? {
   claim if result is some(total) { total.units == held(lots) } else { held(lots) > Int.max_value() }
 
   var total: Quantity = 0
-  for at, lot in lots {
-    invariant total.units == held(lots[..at])
-
-    total = try total.checked_add(lot.quantity)
-  }
+  for lot in lots { total = try total.checked_add(lot.quantity) }
 
   total
 }
@@ -91,11 +87,7 @@ pub fn available(lots: [Lot], wanted: Quantity) -> Quantity {
   claim result.units == min(wanted.units, held(lots))
 
   var missing = wanted
-  for at, lot in lots {
-    invariant missing.units == max(wanted.units - held(lots[..at]), 0)
-
-    missing -= min(missing, lot.quantity)
-  }
+  for lot in lots { missing -= min(missing, lot.quantity) }
 
   wanted - missing
 }
@@ -140,7 +132,6 @@ pub proof fn nothing_is_given_twice(lots: [Lot], taken: Int) {
   claim if taken == held(lots) { are_used_up(lots, taken) }
 
   first_lots_give_what_they_can(lots, lots.size, taken)
-  prove every at, lot in lots { held(lots[..at]) + lot.quantity.units <= held(lots) }
 }
 
 proof fn first_lots_give_what_they_can(lots: [Lot], count: Int, taken: Int) {

@@ -82,9 +82,12 @@ proof fn part_adds_up(costing: Costing, position: Int, depth: Int) {
   stock_adds_up(costing, position, depth)
   components_add_up(costing, position, depth, uses)
   operations_add_up(costing, position, depth, steps)
+
+  // Each of the three runs of lines adds up, so the first two do together.
   sections_join(stock, components, depth + 1)
+
+  // And then so do all three.
   sections_join(stock + components, operations, depth + 1)
-  prove batch.shares[..uses] == batch.shares and batch.work[..steps] == batch.work
   prove if costing.catalog.items[position].prices is none {
     every heading: Heading {
       sum_at(depth + 1, stock + components + operations, heading) == cents(batch.cost, heading)
