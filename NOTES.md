@@ -23,7 +23,7 @@ None.
    bought while any of its lots has something left, and what's taken, made and bought covers all its
    uses.
 9. A bill with no `stock` and no `keep_surplus` is costed from empty shelves, and pays for all that
-   it buys. Neither feature changes its answer in any way.
+   it buys. Its report has no `from stock` line and no table of stock.
 10. Costing never alters the bill.
 
 ## Other rules
@@ -39,8 +39,8 @@ The owner has settled these:
 - The smallest break is a minimum order. The minimum is bought, and this batch pays for all of it,
   unless the part has `keep_surplus`. Then it pays the shortfall times the price, to the nearest
   cent, and the rest of the quantity and the cost is added to stock.
-- A part's combined quantity, even the product's own, comes first from its lots, in the order listed,
-  fractions included. Each lot's charge is rounded to the cent under each heading.
+- A part's combined quantity, even the product's own, comes first from its lots, in the order
+  listed, fractions included. Each lot's charge is rounded to the cent under each heading.
 - With no shortfall, nothing is bought or made: no minimum order, setup or components. An assembly
   that isn't made uses nothing, so it doesn't make another "(shared)".
 - A lot of an undefined part is refused, and so is a purchased part's lot with labor or overhead.
@@ -50,8 +50,8 @@ The owner has settled these:
   buy 2 sheets, and at 0.166666 they buy 1.
 
 These were chosen where SPEC.md is silent:
-- The order pays for every whole unit that's made, and what's left of one isn't added to stock. Scrap
-  is neither reworked nor sold.
+- The order pays for every whole unit that's made, and what's left of one isn't added to stock.
+  Scrap is neither reworked nor sold.
 - A yield is taken as exact. Nothing is added for the chance of a bad run.
 - A unit that's scrapped at an operation has used that operation's full run time and components.
 - Money has two decimal places and one currency. Half a cent rounds up. Labor and overhead are each
@@ -70,5 +70,5 @@ These were chosen where SPEC.md is silent:
   trillion, and the units started at an operation a million times that. A batch can cost up to about
   92 quadrillion, and one unit a hundredth of that. More is refused as too large, and less never is.
 - The limit on a quantity also applies to On hand, Added and Left, and the limit on a batch to what
-  a supplier is paid, even if most of that is added to stock. A figure that isn't shown has no limit,
-  such as the value left in a lot, or the stock of a part that this order doesn't need.
+  a supplier is paid, even if most of that is added to stock. A figure that isn't shown has no
+  limit, such as the value left in a lot, or the stock of a part that this order doesn't need.

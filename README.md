@@ -77,8 +77,8 @@ At `0.166667`, six units would buy two sheets.
 
 ## Stock
 A part's combined quantity, even the product's own, comes first from its lots, in the order listed.
-Only the *shortfall* is made or bought, so rounding up, yields, the minimum order and the price break
-all apply to that. With no shortfall there's no minimum order, no setup and no components.
+Only the *shortfall* is made or bought, so rounding up, yields, the minimum order and the price
+break all apply to that. With no shortfall there's no minimum order, no setup and no components.
 
 [examples/leg.json](examples/leg.json) turns a leg from half a dowel, and has these lines:
 
@@ -166,8 +166,8 @@ These are **proved** of every estimate:
 - Each part's lots give as much as they can of the sum of all its uses, in the order listed. None
   gives more than it holds, and nothing is made, set up or bought while one has something left.
   What's taken, made and bought covers all the uses. An assembly that isn't made uses nothing.
-- Each part is made or bought for its shortfall, rounded up to a whole number. More is bought only to
-  meet the supplier's minimum, and the price is that of the highest break reached.
+- Each part is made or bought for its shortfall, rounded up to a whole number. More is bought only
+  to meet the supplier's minimum, and the price is that of the highest break reached.
 - Each purchase, setup and run is charged to the nearest cent, with scrapped units paid for in full.
   So is what each lot gives, under each heading.
 - With `keep_surplus`, the order pays the shortfall times the price, to the nearest cent, and the
