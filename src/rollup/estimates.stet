@@ -26,6 +26,17 @@ pub data Estimate {
 // `needed` is the part's shortfall: its combined quantity, less what's taken from stock.
 pub data PartToBuy { name: Text, needed: Quantity, purchase: Purchase }
 
+// Returns what one of this estimate's lines adds to the cost of one unit of the product. Every line
+// is rounded up by itself, so those under an assembly can come to a little more than its own.
+pub fn Estimate.unit_cost_of(self, line: Line) -> UnitCost {
+  per_unit(line.cost, @quantity) else panic("no line costs more than its estimate's product")
+}
+
+// Rounds up. Returns none if the result is too large to hold.
+fn per_unit(cost: Cost, quantity: OrderQuantity) -> UnitCost? {
+  UnitCost.units(try cost.total().units.mul_div(100, quantity, :ceiling))
+}
+
 // Whether the estimate has the figures of a Costing of this very order.
 pub spec fn is_right_estimate(found: Estimate, bill: Bill, product: Str, quantity: Int) -> Bool {
   any costing: Costing {
@@ -106,14 +117,14 @@ fn gather(costing: Costing, take stock: List<StockedPart>) -> Estimate? {
   }
 
   cost = costing.batches[0].cost
-  unit_cost = try cost.total().units.mul_div(100, costing.quantity, :ceiling)
+  unit_cost = try per_unit(cost, costing.quantity)
   proof totals.every_breakdown_adds_up(costing)
   layout = Layout.new(costing)
   Estimate {
     product: costing.catalog.items[0].name,
     quantity: costing.quantity,
     cost,
-    unit_cost: UnitCost.units(unit_cost),
+    unit_cost,
     breakdown: layout.product(),
     shared_assemblies: layout.shared_assemblies(),
     purchased_parts: parts_to_buy(costing),

@@ -94,6 +94,12 @@ test "one unit can cost a hundredth of the largest amount" {
   expect rollup.report(largest).contains("92,233,720,368,547,758.07")
 }
 
+test "a line can add the most that one unit can cost" {
+  found = estimate(crowns(922_337.2, 368_547_756.57), "crown", 100)
+  expect found.breakdown.map(line => found.unit_cost_of(line))
+    == [922_337_203_685_477.5807, 922_337_200_000_000, 3_685_477.5657, 0.015, 0]
+}
+
 test "a part that the order doesn't need can't make it too large" {
   expect estimate(crowns(9_000_000_000_000, 2), "box", 1000).cost == Cost { material: 2000 }
 }

@@ -288,6 +288,20 @@ test "a part's uses add up to its batch or its purchase" (seed: u64, quantity: O
   }
 }
 
+// What a line adds to one unit of an order for `quantity`, in ten-thousandths.
+fn each_for(line: Line, quantity: Int) -> Int {
+  Cost { material, labor, overhead } = line.cost
+  ((material + labor + overhead).units * 100 + quantity - 1) / quantity
+}
+
+test "each line's unit cost is its total over the quantity ordered" (seed: u64, quantity: Order) {
+  estimate = rollup.estimate(each_bill(seed), "part 0", quantity)
+  expect estimate.unit_cost_of(estimate.breakdown[0]) == estimate.unit_cost
+  for line in all_lines(estimate) {
+    expect estimate.unit_cost_of(line).units == each_for(line, quantity)
+  }
+}
+
 // A printed row's indent, its first cell with each number as #, and all its numbers in millionths.
 data Row { indent: Int, label: Text, numbers: List<Int> }
 

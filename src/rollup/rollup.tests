@@ -26,6 +26,21 @@ test "the unit cost is rounded up" {
   expect estimate(stools, "stool", 7).unit_cost == 25.6415  // 179.49 / 7 is 25.641428…
 }
 
+// The four lines under the leg come to 18.0517, since each is rounded up by itself.
+test "a line's unit cost is for one unit of the product, and is rounded up" {
+  found = estimate(stools, "stool", 7)
+  expect found.breakdown.map(line => (line.name, found.unit_cost_of(line))) == [
+    ("stool", 25.6415),
+    ("leg", 18.0515),  // 126.36 over 7 stools, and not over 21 legs
+    ("dowel", 3.4286),
+    ("screw", 0.0515),
+    ("turn", 4.2858),
+    ("turn", 10.2858),
+    ("screw", 0.09),
+    ("fit", 7.5),
+  ]
+}
+
 test "a purchased part can be the product" {
   expect estimate(stools, "dowel", 5).breakdown
     == [Line { depth: 0, name: "dowel", kind: :purchased(5), cost: Cost { material: 10 } }]
