@@ -98,6 +98,7 @@ test "a line can add the most that one unit can cost" {
   found = estimate(crowns(922_337.2, 368_547_756.57), "crown", 100)
   expect found.breakdown.map(line => found.unit_cost_of(line))
     == [922_337_203_685_477.5807, 922_337_200_000_000, 3_685_477.5657, 0.015, 0]
+  expect rollup.report(found, with_each: true).lines()[1].ends_with("  922,337,203,685,477.5807")
 }
 
 test "a part that the order doesn't need can't make it too large" {

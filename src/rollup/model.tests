@@ -383,3 +383,27 @@ test "the report prints every line, purchase and stocked part, with its exact fi
     == all_lines(estimate).map(row_for) + purchases + stock + totals
   expect report.count("Shared batch, included above:") == estimate.shared_assemblies.size
 }
+
+test "asking for Each adds it to every line of the breakdown, and changes nothing else" (
+  seed: u64,
+  quantity: Order,
+) {
+  estimate = rollup.estimate(each_bill(seed), "part 0", quantity)
+  plain = rollup.report(estimate).lines()
+  wide = rollup.report(estimate, with_each: true).lines()
+  expect wide.size == plain.size
+
+  var added = List<Text>()
+  for at, row in wide {
+    expect row.starts_with(plain[at])
+    if row == plain[at] { continue }
+    expect row.size == wide[0].size
+    added.push(row[plain[at].size..].trim_start())
+  }
+
+  expect added[0] == "Each"
+  expect added[1..].filter_map(cell => millionths(cell))
+    == all_lines(estimate).map(line => each_for(line, quantity) * 100)
+  expect added.size == 1 + all_lines(estimate).size
+  expect wide.last()?.words().last() == added[1]  // the Cost of each
+}

@@ -5,9 +5,9 @@ import ./estimates { Estimate, PartToBuy }
 import ./outlines { Line }
 import ./shelves { StockedPart }
 
-pub fn report(estimate: Estimate) -> Text {
+pub fn report(estimate: Estimate, with_each: Bool = false) -> Text {
   sections = [
-    breakdown_table(estimate),
+    breakdown_table(estimate, with_each),
     purchase_table(estimate.purchased_parts),
     stock_table(estimate.stocked_parts),
     summary(estimate),
@@ -16,21 +16,23 @@ pub fn report(estimate: Estimate) -> Text {
 }
 
 // The shared assemblies go in the same table as the product, so that their columns line up.
-fn breakdown_table(estimate: Estimate) -> Text {
+fn breakdown_table(estimate: Estimate, with_each: Bool) -> Text {
   var rows: List<List<Text>> = [
     ["Item", "Needed", "Started", "Material", "Labor", "Overhead", "Total"],
   ]
-  rows.append(estimate.breakdown.map(breakdown_row))
+  if with_each { rows[0].push("Each") }
+
+  rows.append(estimate.breakdown.map(line => breakdown_row(estimate, line, with_each)))
   for lines in estimate.shared_assemblies {
     rows.push([])
     rows.push(["Shared batch, included above:"])
-    rows.append(lines.map(breakdown_row))
+    rows.append(lines.map(line => breakdown_row(estimate, line, with_each)))
   }
 
   aligned(rows)
 }
 
-fn breakdown_row(line: Line) -> List<Text> {
+fn breakdown_row(estimate: Estimate, line: Line, with_each: Bool) -> List<Text> {
   Line { depth, name, kind, cost } = line
   (note, needed, started): (Text, Text, Text) = match kind {
     :assembly(needed, started) => ("", number(needed), started.with_commas())
@@ -42,8 +44,10 @@ fn breakdown_row(line: Line) -> List<Text> {
   }
 
   amounts = [cost.material, cost.labor, cost.overhead, cost.total()]
-  ["  ".repeat(depth) + label(name) + note, needed, started]
+  var row = ["  ".repeat(depth) + label(name) + note, needed, started]
     + amounts.map(amount => amount.text().with_commas())
+  if with_each { row.push(estimate.unit_cost_of(line).text().with_commas()) }
+  row
 }
 
 fn purchase_table(parts: [PartToBuy]) -> Text {

@@ -46,7 +46,8 @@ pub fn estimate(bill: Bill, product: Str, quantity: OrderQuantity) -> Estimate f
 }
 
 // Returns the breakdown, the parts to buy, the stock and the cost as plain-text tables.
-pub fn report(found: Estimate) -> Text { reports.report(found) }
+// `with_each` gives the breakdown a last column, Each, which is `found.unit_cost_of(line)`.
+pub fn report(found: Estimate, with_each: Bool = false) -> Text { reports.report(found, with_each) }
 
 // What goes in.
 pub type Bill = bills.Bill

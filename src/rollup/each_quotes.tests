@@ -1,0 +1,114 @@
+// Whole reports that the owner gave for the Each column.
+import ./rollup { Bill, OrderQuantity, PriceBreak, PurchasedPart, WorkCenter }
+import ./samples { assembly, bill, component, operation, part }
+
+// The report for an order, at the owner's hourly rates.
+fn quote(source: Bill, product: Str, quantity: OrderQuantity, with_each: Bool) -> Text {
+  bench = WorkCenter { name: "bench", labor_rate: 24, overhead_rate: 12 }
+  found = rollup.estimate(Bill { ..source, work_centers: [bench] }, product, quantity)
+  rollup.report(found, with_each)
+}
+
+const signs = bill(
+  [
+    PurchasedPart { name: "plate", prices: [PriceBreak { from: 5, price: 4 }] },
+    PurchasedPart { name: "decal", prices: [PriceBreak { from: 10, price: 0.5 }] },
+    part("screw", 0.25),
+  ],
+  [
+    assembly(
+      "sign",
+      [component("plate"), component("decal"), component("screw", 4)],
+      [operation("fit", setup: 15, run: 5)],
+    ),
+  ],
+)
+
+test "every line is divided by the quantity ordered, and rounded up" {
+  expect quote(signs, "sign", 3, with_each: true) == """
+    Item                  Needed  Started  Material  Labor  Overhead  Total     Each
+    sign                       3        3     28.00  12.00      6.00  46.00  15.3334
+      plate                    3              20.00   0.00      0.00  20.00   6.6667
+      decal                    3               5.00   0.00      0.00   5.00   1.6667
+      screw                   12               3.00   0.00      0.00   3.00   1.0000
+      fit: setup, 15 min                       0.00   6.00      3.00   9.00   3.0000
+      fit: 5 min each          3        3      0.00   6.00      3.00   9.00   3.0000
+
+    Purchased part  Needed  Bought  Break  Price   Cost
+    decal                3      10    10+   0.50   5.00
+    plate                3       5     5+   4.00  20.00
+    screw               12      12     1+   0.25   3.00
+
+    Cost of 3       46.00
+    Cost of each  15.3334
+
+    """
+}
+
+test "there's no column unless it's asked for" {
+  expect quote(signs, "sign", 3, with_each: false) == """
+    Item                  Needed  Started  Material  Labor  Overhead  Total
+    sign                       3        3     28.00  12.00      6.00  46.00
+      plate                    3              20.00   0.00      0.00  20.00
+      decal                    3               5.00   0.00      0.00   5.00
+      screw                   12               3.00   0.00      0.00   3.00
+      fit: setup, 15 min                       0.00   6.00      3.00   9.00
+      fit: 5 min each          3        3      0.00   6.00      3.00   9.00
+
+    Purchased part  Needed  Bought  Break  Price   Cost
+    decal                3      10    10+   0.50   5.00
+    plate                3       5     5+   4.00  20.00
+    screw               12      12     1+   0.25   3.00
+
+    Cost of 3       46.00
+    Cost of each  15.3334
+
+    """
+}
+
+test "a purchased product has the column too" {
+  label = PurchasedPart { name: "label", prices: [PriceBreak { from: 10, price: 1 }] }
+  expect quote(bill([label], []), "label", 3, with_each: true) == """
+    Item   Needed  Started  Material  Labor  Overhead  Total    Each
+    label       3              10.00   0.00      0.00  10.00  3.3334
+
+    Purchased part  Needed  Bought  Break  Price   Cost
+    label                3      10    10+   1.00  10.00
+
+    Cost of 3      10.00
+    Cost of each  3.3334
+
+    """
+}
+
+test "the column has commas and all four places, even for a line that costs nothing" {
+  press = assembly("press", [component("casting")], [operation("fit", run: 600), operation("cure")])
+  expect quote(bill([part("casting", 12_500.5)], [press]), "press", 2, with_each: true) == """
+    Item                 Needed  Started   Material   Labor  Overhead      Total         Each
+    press                     2        2  25,001.00  480.00    240.00  25,721.00  12,860.5000
+      casting                 2           25,001.00    0.00      0.00  25,001.00  12,500.5000
+      fit: 600 min each       2        2       0.00  480.00    240.00     720.00     360.0000
+      cure: 0 min each        2        2       0.00    0.00      0.00       0.00       0.0000
+
+    Purchased part  Needed  Bought  Break      Price       Cost
+    casting              2       2     1+  12,500.50  25,001.00
+
+    Cost of 2       25,721.00
+    Cost of each  12,860.5000
+
+    """
+}
+
+test "a line that costs anything shows at least 0.0001" {
+  expect quote(bill([part("pin", 0.00001)], []), "pin", 1000, with_each: true) == """
+    Item  Needed  Started  Material  Labor  Overhead  Total    Each
+    pin    1,000               0.01   0.00      0.00   0.01  0.0001
+
+    Purchased part  Needed  Bought  Break    Price  Cost
+    pin              1,000   1,000     1+  0.00001  0.01
+
+    Cost of 1,000    0.01
+    Cost of each   0.0001
+
+    """
+}
