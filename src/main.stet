@@ -1,4 +1,4 @@
-// rollup BILL PRODUCT QUANTITY
+// rollup [--each] BILL PRODUCT QUANTITY
 //
 // Reads a bill of materials, and prints the library's report for one order.
 import cli
@@ -13,7 +13,12 @@ must only panic explicitly
 
 // Prints what it costs to make QUANTITY good units of PRODUCT. BILL is a JSON file, or - for
 // standard input.
-data Options { bill: cli.FileOrDash, product: Text, quantity: rollup.OrderQuantity }
+data Options {
+  bill: cli.FileOrDash,
+  product: Text,
+  quantity: rollup.OrderQuantity,
+  each: Bool,  // show what each line adds to the cost of one unit
+}
 
 Options is cli.Cli { bill as "BILL", product as "PRODUCT", quantity as "QUANTITY" }
 
@@ -47,7 +52,7 @@ fn main() -> u8 {
     return give_up(:refused, "{problem}")
   }
 
-  io.with_stdout(print => print(rollup.report(estimate))) catch e {
+  io.with_stdout(print => print(rollup.report(estimate, with_each: options.each))) catch e {
     return give_up(:write_failed, "the output is incomplete: {e}")
   }
 

@@ -97,6 +97,12 @@ awk -v count=200000 '
   }' > long.json
 expect_quick_total "every list long" 850,000.00
 
+# Every line of that breakdown gets an Each, which for one unit is its Total. There's the top, its
+# 200,000 uses of the kit, the kit's batch, and five lines for each of the kit's operations.
+timeout 30 "$PROGRAM" --each long.json top 1 > out || { echo "--each: exit code $?"; exit 1; }
+count=$(awk 'NF > 1 && $NF == $(NF - 1) "00" && $NF ~ /\.....$/ { count++ } END { print count }' out)
+[ "$count" = 1200002 ] || { echo "--each: expected 1200002 lines with it, but got $count"; exit 1; }
+
 # The top takes two of each of many parts, and as many bolts. Each part has one in stock at 0.50, and
 # keeps nine of the ten that are bought at 1.00. Each bolt is a lot of its own, at 0.25.
 awk -v count=200000 'BEGIN {
