@@ -29,7 +29,14 @@ pub data PartToBuy { name: Text, needed: Quantity, purchase: Purchase }
 // Returns what one of this estimate's lines adds to the cost of one unit of the product. Every line
 // is rounded up by itself, so those under an assembly can come to a little more than its own.
 pub fn Estimate.unit_cost_of(self, line: Line) -> UnitCost {
+  claim is_rounded_up(result, line.cost, @quantity)
+
   per_unit(line.cost, @quantity) else panic("no line costs more than its estimate's product")
+}
+
+// Whether `each` is the least price of four places at which `quantity` units cover `cost`.
+pub spec fn is_rounded_up(each: UnitCost, cost: Cost, quantity: Int) -> Bool {
+  (each.units - 1) * quantity < all_cents(cost) * 100 <= each.units * quantity
 }
 
 // Rounds up. Returns none if the result is too large to hold.

@@ -22,8 +22,11 @@ pub fn estimate(bill: Bill, product: Str, quantity: OrderQuantity) -> Estimate f
   // The answer has the proved figures for this bill and this order.
   claim if succeeds { estimates.is_right_estimate(result, bill, product, quantity) }
 
-  // In each column, an assembly's line is the sum of the lines under it.
+  // In material, labor and overhead, an assembly's line is the sum of the lines under it.
   claim if succeeds { estimates.adds_up(result) }
+
+  // The product's Each is the cost of each.
+  claim if succeeds { result.unit_cost_of(result.breakdown[0]) == result.unit_cost }
 
   // A bill with a loop or any other mistake is never costed.
   claim if succeeds {
