@@ -360,6 +360,10 @@ pub fn roll_up(catalog: Catalog, jobs: [Job]) -> List<Batch> fails Problem {
   }
 
   claim if succeeds { is_all_charged(jobs, result) }
+  claim if succeeds {
+    every batch in result { all_cents(batch.cost) <= all_cents(result[0].cost) }
+  }
+
   claim fails == is_too_much_work(catalog, jobs)
   claim if fails problem { problem is :too_large(_) }
   claim if succeeds { all_cents(result[0].cost) == total_outlay(catalog, jobs, 0) }
@@ -397,6 +401,7 @@ pub fn roll_up(catalog: Catalog, jobs: [Job]) -> List<Batch> fails Problem {
     }
 
     invariant all_pooled(pools) == total_outlay(catalog, jobs, position)
+    invariant every batch in batches { all_cents(batch.cost) <= all_pooled(pools) }
     invariant every at in position..jobs.size { not is_oversized(catalog.items[at], jobs[at]) }
 
     item = catalog.items[position]

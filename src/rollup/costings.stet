@@ -4,7 +4,7 @@ import ./batches {
 }
 import ./bills { OrderQuantity }
 import ./catalogs { Catalog }
-import ./costs { cents, Heading }
+import ./costs { all_cents, cents, Heading }
 import ./items { Item }
 import ./lots
 import ./plans { Job, can_be_planned, has_safe_starts, is_right_job, is_right_plan }
@@ -36,6 +36,8 @@ pub type Costing {
   claim every heading: Heading {
     cents(@batches[0].cost, heading) == @batches.sum(batch => spent(batch, heading))
   }
+  // No part costs more than the product that it goes into.
+  claim every batch in @batches { all_cents(batch.cost) <= all_cents(@batches[0].cost) }
 
 // Whether no lot is overdrawn, nothing is made or bought unless the lots are all used up and
 // still fall short, and the part's uses are all covered.

@@ -2,6 +2,7 @@
 import ./bills { Bill, OrderQuantity, Quantity }
 import ./breakdowns { Layout }
 import ./catalogs { Catalog, is_catalog_of }
+import ./ceilings { none_costs_more }
 import ./costings { Costing }
 import ./costs { all_cents, Cost }
 import ./outlines { Line, lines_for, shared_lines }
@@ -35,12 +36,14 @@ pub fn Estimate.unit_cost_of(self, line: Line) -> UnitCost {
 }
 
 // Whether `each` is the least price of four places at which `quantity` units cover `cost`.
-pub spec fn is_rounded_up(each: UnitCost, cost: Cost, quantity: Int) -> Bool {
+spec fn is_rounded_up(each: UnitCost, cost: Cost, quantity: Int) -> Bool {
   (each.units - 1) * quantity < all_cents(cost) * 100 <= each.units * quantity
 }
 
 // Rounds up. Returns none if the result is too large to hold.
 fn per_unit(cost: Cost, quantity: OrderQuantity) -> UnitCost? {
+  claim (result is none) == (all_cents(cost) * 100 > Int.max_value() * quantity)
+
   UnitCost.units(try cost.total().units.mul_div(100, quantity, :ceiling))
 }
 
@@ -93,6 +96,22 @@ pub spec fn adds_up(found: Estimate) -> Bool {
     and every lines in found.shared_assemblies { totals.adds_up(lines) }
 }
 
+// Whether no line, in the breakdown or in a shared one, costs more than the product.
+pub spec fn has_no_dearer_line(found: Estimate) -> Bool {
+  none_costs_more(found.breakdown, found.cost)
+    and every lines in found.shared_assemblies { none_costs_more(lines, found.cost) }
+}
+
+// Whether every line's Each can be held, so that `unit_cost_of` has an answer for it.
+pub spec fn every_each_fits(found: Estimate) -> Bool {
+  all_fit(found.breakdown, found.quantity)
+    and every lines in found.shared_assemblies { all_fit(lines, found.quantity) }
+}
+
+spec fn all_fit(lines: [Line], quantity: OrderQuantity) -> Bool {
+  every line in lines { per_unit(line.cost, quantity) is not none }
+}
+
 // Whether the order has a quantity, a time or a cost that's too large to hold.
 pub spec fn is_too_large(bill: Bill, product: Str, quantity: Int) -> Bool {
   (any catalog: Catalog {
@@ -119,6 +138,7 @@ fn gather(costing: Costing, take stock: List<StockedPart>) -> Estimate? {
   proved require is_stock_list(stock, costing)
   claim (result is none) == (unit_cost_of(costing) > Int.max_value())
   claim if result is some(found) { shows(found, costing) and adds_up(found) }
+  claim if result is some(found) { has_no_dearer_line(found) and every_each_fits(found) }
   claim if result is some(found) {
     found.unit_cost.units * costing.quantity >= found.cost.total().units * 100
   }
@@ -126,6 +146,7 @@ fn gather(costing: Costing, take stock: List<StockedPart>) -> Estimate? {
   cost = costing.batches[0].cost
   unit_cost = try per_unit(cost, costing.quantity)
   proof totals.every_breakdown_adds_up(costing)
+  proof ceilings.every_line_is_within_product(costing)
   layout = Layout.new(costing)
   Estimate {
     product: costing.catalog.items[0].name,

@@ -28,6 +28,11 @@ pub fn estimate(bill: Bill, product: Str, quantity: OrderQuantity) -> Estimate f
   // The product's Each is the cost of each.
   claim if succeeds { result.unit_cost_of(result.breakdown[0]) == result.unit_cost }
 
+  // No line costs more than the product, so none has an Each that's too large to hold.
+  claim if succeeds {
+    estimates.has_no_dearer_line(result) and estimates.every_each_fits(result)
+  }
+
   // A bill with a loop or any other mistake is never costed.
   claim if succeeds {
     every problem: Problem { not mistakes.has_mistake(bill, problem) }
