@@ -53,6 +53,18 @@ then 0.8 require 3.75 at the second operation, which starts 4, and 5 at the firs
 An operation's Needed is the number started at the next, or the good units for the last, so it may
 equal Started although the yield is below 1.
 
+With `--each`, before or after the other arguments, the breakdown gets one more column, which shows
+what each line adds to the cost of one unit. `tmp/rollup --each examples/cart.json cart 100` begins:
+
+    Item                           Needed  Started  Material     Labor  Overhead     Total     Each
+    cart                              100      103  3,631.92  1,559.95  1,706.08  6,897.95  68.9795
+      frame                           103      109  1,914.94    763.22  1,104.66  3,782.82  37.8282
+        steel tube                  81.75           1,189.00      0.00      0.00  1,189.00  11.8900
+
+A line's Each is its Total divided by the quantity ordered, and not by its own Needed or Started,
+even in a shared batch. Like the Cost of each, it's rounded up to four places. Every line is rounded
+by itself, so the lines under an assembly can come to a little more than its own Each.
+
 The bill may be `-` for standard input. The exit code is 1 if the bill or the order is refused, 2
 for a wrong command line or a file that can't be read, and 3 if output was lost. A loop is shown:
 
@@ -150,6 +162,9 @@ fn main() {
 For stock, give the `Bill` a `stock` of `Lot`s. `estimate.stocked_parts` has the rows of that table,
 with the value taken under each heading, and a `from stock` line has the kind `:from_stock`.
 
+`estimate.unit_cost_of(line)` is the Each of any line in that estimate's `breakdown` or
+`shared_assemblies`, and `rollup.report(estimate, with_each: true)` has the column.
+
 ## What's proved, and what isn't
 The proofs run from the `Bill` that `estimate` is given to the `Estimate` or the refusal that it
 returns, for every bill and order. The claims are in [rollup.stet](src/rollup/rollup.stet), and
@@ -181,7 +196,10 @@ These are **proved** of every estimate:
   purchases, each once and in order of name. The same goes for the stocked parts, where Left is On
   hand, less Taken, plus Added.
 - The breakdown begins with the product's cost. In it and in each shared batch, an assembly's line
-  is, in each column of money, the sum of the lines one level under it.
+  is, in Material, Labor, Overhead and Total, the sum of the lines one level under it.
+- A line's Each, as `unit_cost_of` gives it, is its Total divided by the quantity ordered, and
+  rounded up to four places. The product's is the cost of each.
+- No line costs more than the product, even in a shared batch, so no Each is too large to hold.
 
 These are **proved** of refusals:
 - A bill never gets an estimate if it has a loop, a name that's defined twice or not at all, two
@@ -205,6 +223,7 @@ about panics inside Stet's libraries, or about time and memory.
 These are **only tested**:
 - Reading the JSON, which includes its defaults and what it refuses.
 - The printed tables, which are read back and compared with the estimate on random bills.
+- That the Each column shows every line's figure, and changes nothing else in the report.
 - The command's arguments, messages and exit codes.
 - That the limits are the numbers in NOTES.md, each from both sides, and which part a refusal for
   size names.

@@ -32,3 +32,17 @@ Cost of 40    158.50
 Cost of each  3.9625
 
 END
+
+# The same caller can ask for each line's Each, and for the report with that column.
+sed -e 's/line.cost.total()/estimate.unit_cost_of(line)/' \
+  -e 's/report(estimate)/report(estimate, with_each: true)/' src/main.stet > ../each.stet
+mv ../each.stet src/main.stet
+stet run src/main.stet > ../out
+head -n 5 ../out > ../start
+diff - ../start <<'END'
+leg: 3.9625
+  dowel: 1.1500
+  turn: 2.8125
+Item                Needed  Started  Material  Labor  Overhead   Total    Each
+leg                     40       45     46.00  45.00     67.50  158.50  3.9625
+END
