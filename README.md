@@ -167,53 +167,56 @@ with the value taken under each heading, and a `from stock` line has the kind `:
 
 ## What's proved, and what isn't
 The proofs run from the `Bill` that `estimate` is given to the `Estimate` or the refusal that it
-returns, for every bill and order. The claims are in [rollup.stet](src/rollup/rollup.stet), and
-`stet prove --list-claims -v` shows the terms that they use.
+returns, for every bill and order. The main claims are in [rollup.stet](src/rollup/rollup.stet) and
+[costings.stet](src/rollup/costings.stet), and `stet prove --list-claims -v` shows the terms that
+they use. Below, the *headings* are material, labor and overhead.
 
 These are **proved** of every estimate:
-- It's worked out from the product and just the parts that go into it, with the components,
-  quantities, operations, rates, prices and lots that the bill gives them.
+- It uses just the product and the parts that go into it, exactly as the bill describes them.
 - The number started at each operation is its requirement, as described above, rounded up. Each unit
   that's started at an operation gets its run time, and the components that are added there.
-- That's never too few. Multiplied exactly by the yields of that operation and all later ones in its
-  assembly, it's at least the good units needed.
-- It's never more than it would take if only whole good units left each operation.
+- No operation starts too few. Its number, times its own yield and the later ones in its assembly,
+  is at least the good units needed. That counts part of a good unit between operations, so one may
+  start 4 where the one before gives 3.75.
+- No operation starts more than it would need if only whole good units passed from each to the next.
 - Each part's lots give as much as they can of the sum of all its uses, in the order listed. None
   gives more than it holds, and nothing is made, set up or bought while one has something left.
   What's taken, made and bought covers all the uses. An assembly that isn't made uses nothing.
 - Each part is made or bought for its shortfall, rounded up to a whole number. More is bought only
   to meet the supplier's minimum, and the price is that of the highest break reached.
-- Each purchase, setup and run is charged to the nearest cent, with scrapped units paid for in full.
-  So is what each lot gives, under each heading.
+- Each purchase, setup and run, and what's taken from each lot, is charged to the nearest cent under
+  each heading. Scrapped units are paid for in full.
 - With `keep_surplus`, the order pays the shortfall times the price, to the nearest cent, and the
   rest of the purchase is added to stock. Without it, nothing is added.
 - The product's material, labor and overhead are each exactly the purchases, setups and runs, plus
-  the value taken, less the value added.
+  the value taken from stock, less the value added to it.
 - Each use of a part pays its share by quantity, to within a cent under each heading, and together
   its uses pay exactly its whole charge, stock and new together.
 - The cost of each is the batch's cost divided by the quantity, and rounded up to four places.
-- The breakdowns show those very quantities and costs, and the purchased parts are those very
-  purchases, each once and in order of name. The same goes for the stocked parts, where Left is On
-  hand, less Taken, plus Added.
+- The breakdowns and the lists of purchased and stocked parts have these same figures. Each list has
+  its parts once, in order of name. In the stock, Left is On hand, less Taken, plus Added.
 - The breakdown begins with the product's cost. In it and in each shared batch, an assembly's line
   is, in Material, Labor, Overhead and Total, the sum of the lines one level under it.
 - A line's Each, as `unit_cost_of` gives it, is its Total divided by the quantity ordered, and
-  rounded up to four places. The product's is the cost of each.
-- No line costs more than the product, even in a shared batch, so no Each is too large to hold.
+  rounded up to four places. The product's is the cost of each. That's for the estimate's own lines:
+  given another's, `unit_cost_of` still divides by this order's quantity, and may panic.
+- No line of a breakdown costs more than the product, even in a shared batch, so no Each is too
+  large to hold.
 
 These are **proved** of refusals:
-- A bill never gets an estimate if it has a loop, a name that's defined twice or not at all, two
-  prices from one quantity, an empty assembly, a component whose operation is unclear, or a
-  purchased part's lot with labor or overhead. That's so even where the product doesn't use the
-  part, or stock covers it.
+- A bill never gets an estimate if it has a loop, two parts or two work centers of one name, a name
+  that isn't defined, two prices from one quantity, an empty assembly, a component whose operation
+  is unclear, or a purchased part's lot with labor or overhead. That's so even where the product
+  doesn't use the part, or stock covers it.
 - If it's refused for a name, a price, a lot or an empty assembly, it has the very mistake that's
   reported. A product is only called unknown if it isn't in the bill.
-- An order is only refused as too large if a right quantity, time or cost is over its limit in
-  [NOTES.md](NOTES.md). So a sound order within the limits is never refused.
+- An order is only refused as too large if one of its quantities, times or costs really is more than
+  the library can hold. That it holds as much as [NOTES.md](NOTES.md) says is only tested.
+- A sound order that it can hold is never refused.
 
 It's **checked on every call** that a loop is real before it's shown: each assembly in it lists the
-next. The search for one is the `graph` library's, which doesn't prove that, and a false loop would
-end in a panic. The proofs take that library's own claims about sorting as given.
+next. Stet's `graph` library finds the loop, and a false one would end in a panic. The proofs take
+that library's own claims about sorting as given.
 
 It's also proved that `estimate` always ends, and that no index, sum or contract in this project's
 code can fail, apart from counters that would have to pass 2^63. That leaves the `panic` calls that
@@ -225,8 +228,7 @@ These are **only tested**:
 - The printed tables, which are read back and compared with the estimate on random bills.
 - That the Each column shows every line's figure, and changes nothing else in the report.
 - The command's arguments, messages and exit codes.
-- That the limits are the numbers in NOTES.md, each from both sides, and which part a refusal for
-  size names.
+- Each limit in NOTES.md, from both sides, and which part is named when an order is too large.
 - That 0.166666 buys the right number of sheets, for the smallest orders and the last up to 250,000.
 - That very large bills are costed quickly. The printed tables are only tested to 1,000 levels deep,
   since every row is as wide as the deepest indent: 10,000 levels print 200 MB.
