@@ -4,6 +4,7 @@ import server/scenarios { CommandResult, run_command, start_command }
 
 const cart: [u8] = embed "../examples/cart.json"
 const cart_report: [u8] = embed "../examples/cart-100.txt"
+const rounded_report: [u8] = embed "../examples/cart-3-each.txt"
 
 fn with_tool(scene: fn()) {
   scenarios.run(main, autostart: false, files: [("cart.json", cart.utf8_lossy())], scene)
@@ -18,6 +19,13 @@ test "the example is costed from a file or from standard input" with scenarios {
     expected = CommandResult { stdout: cart_report.utf8_lossy() }
     expect run_command("cart.json cart 100") == expected
     expect run_command("- cart 100", input: cart.utf8_lossy()) == expected
+  })
+}
+
+test "the Each column adds up for three carts" with scenarios {
+  with_tool(() => {
+    expect run_command("--each cart.json cart 3")
+      == CommandResult { stdout: rounded_report.utf8_lossy() }
   })
 }
 

@@ -1,5 +1,5 @@
 // Whole reports that the owner gave for the Each column.
-import ./rollup { Bill, OrderQuantity, PriceBreak, PurchasedPart, WorkCenter }
+import ./rollup { Bill, Name, OrderQuantity, PriceBreak, PurchasedPart, WorkCenter }
 import ./samples { assembly, bill, component, operation, part }
 
 // The report for an order, at the owner's hourly rates.
@@ -109,6 +109,65 @@ test "a line that costs anything shows at least 0.0001" {
 
     Cost of 1,000    0.01
     Cost of each   0.0001
+
+    """
+}
+
+// Up to ten of it cost 10.00, which doesn't divide by three.
+fn by_tens(name: Name) -> PurchasedPart {
+  PurchasedPart { name, prices: [PriceBreak { from: 10, price: 1 }] }
+}
+
+test "each level ends with its own rounding, the deepest first" {
+  kit = assembly("kit", [component("bag"), component("tag"), component("insert")])
+  insert = assembly("insert", [component("clip"), component("pin")])
+  purchased = [by_tens("bag"), by_tens("clip"), by_tens("pin"), by_tens("tag")]
+  expect quote(bill(purchased, [kit, insert]), "kit", 3, with_each: true) == """
+    Item          Needed  Started  Material  Labor  Overhead  Total     Each
+    kit                3        3     40.00   0.00      0.00  40.00  13.3334
+      bag              3              10.00   0.00      0.00  10.00   3.3334
+      tag              3              10.00   0.00      0.00  10.00   3.3334
+      insert           3        3     20.00   0.00      0.00  20.00   6.6667
+        clip           3              10.00   0.00      0.00  10.00   3.3334
+        pin            3              10.00   0.00      0.00  10.00   3.3334
+        rounding                                                     -0.0001
+      rounding                                                       -0.0001
+
+    Purchased part  Needed  Bought  Break  Price   Cost
+    bag                  3      10    10+   1.00  10.00
+    clip                 3      10    10+   1.00  10.00
+    pin                  3      10    10+   1.00  10.00
+    tag                  3      10    10+   1.00  10.00
+
+    Cost of 3       40.00
+    Cost of each  13.3334
+
+    """
+}
+
+test "a shared batch has its own rounding" {
+  trolley = assembly("trolley", [component("wheel"), component("wheel")])
+  wheel = assembly("wheel", [component("hub"), component("tire")])
+  source = bill([by_tens("hub"), by_tens("tire")], [trolley, wheel])
+  expect quote(source, "trolley", 3, with_each: true) == """
+    Item                           Needed  Started  Material  Labor  Overhead  Total     Each
+    trolley                             3        3     20.00   0.00      0.00  20.00   6.6667
+      wheel (shared)                    3              10.00   0.00      0.00  10.00   3.3334
+      wheel (shared)                    3              10.00   0.00      0.00  10.00   3.3334
+      rounding                                                                        -0.0001
+
+    Shared batch, included above:
+    wheel                               6        6     20.00   0.00      0.00  20.00   6.6667
+      hub                               6              10.00   0.00      0.00  10.00   3.3334
+      tire                              6              10.00   0.00      0.00  10.00   3.3334
+      rounding                                                                        -0.0001
+
+    Purchased part  Needed  Bought  Break  Price   Cost
+    hub                  6      10    10+   1.00  10.00
+    tire                 6      10    10+   1.00  10.00
+
+    Cost of 3      20.00
+    Cost of each  6.6667
 
     """
 }
