@@ -407,3 +407,39 @@ test "asking for Each adds it to every line of the breakdown, and changes nothin
   expect added.size == 1 + all_lines(estimate).size
   expect wide.last()?.words().last() == added[1]  // the Cost of each
 }
+
+// The printed rows of the product's breakdown and of each shared batch, without their headings.
+fn printed_breakdowns(report: Str) -> List<List<Row>> {
+  report.split_text("\n\n")
+    .filter(section => section.starts_with("Item ") or section.starts_with("Shared batch"))
+    .map(section => section.lines()[1..].map(row => read_row(row)))
+}
+
+// A row's figure in the `column`th column from the right. A blank counts as nothing.
+fn Row.amount(self, column: Int) -> Int { @numbers.get(@numbers.size - column) else 0 }
+
+test "as printed, every money column adds up, and a rounding is only what's needed for that" (
+  seed: u64,
+  quantity: Order,
+) {
+  (with_each, columns) = each((false, 4), (true, 5))
+  report = rollup.report(rollup.estimate(each_bill(seed), "part 0", quantity), with_each)
+  for rows in printed_breakdowns(report) {
+    for at, row in rows {
+      rest = rows[at + 1..]
+      below = rest[..rest.find_where(other => other.indent <= row.indent) else rest.size]
+      if below.is_empty() { continue }
+
+      under = below.filter(other => other.indent == row.indent + 2)
+      for column in 1..=columns {
+        expect row.amount(column) == under.sum(other => other.amount(column))
+      }
+
+      // It comes last, and takes back less than 0.0001 for each of the other lines.
+      if under.find_where(other => other.label == "rounding") is some(others) {
+        expect with_each and others == under.size - 1 and below.last() == under[others]
+        expect under[others].numbers is [difference] and -100 * others < difference < 0
+      }
+    }
+  }
+}
