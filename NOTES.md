@@ -16,7 +16,7 @@ None.
    heading. That includes setup, and what was spent on units that were scrapped. Every unit started
    at an operation gets its components and its run time. Under each heading, the product's cost is
    exactly the purchases, setups and runs, plus the value taken from stock, less the value added.
-5. The breakdown adds up. In Material, Labor, Overhead and Total, an assembly's line is the sum of
+5. The breakdown adds up. In every money column, Each included, an assembly's line is the sum of
    the lines under it.
 6. An assembly that contains itself is never costed. It's refused, and the loop is shown.
 7. A bill that's unclear, or a number that's too large, is refused and never guessed at.
@@ -52,8 +52,8 @@ The owner has settled these:
 - A quantity has six decimal places and is taken as written. At 0.166667 of a sheet each, six units
   buy 2 sheets, and at 0.166666 they buy 1.
 - A line's Each is its Total divided by the quantity of the product that was ordered, even in a
-  shared batch, and rounded up to four places. Every line is rounded by itself, so rule 5 doesn't
-  cover this column: the lines under an assembly can come to a little more than its own Each.
+  shared batch, and rounded up to four places. Where the lines one level under an assembly come to
+  more than its own Each, a `rounding` line ends them, with the difference as its only figure.
 
 These were chosen where SPEC.md is silent:
 - The order pays for every whole unit that's made, and what's left of one isn't added to stock.

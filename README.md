@@ -63,7 +63,11 @@ what each line adds to the cost of one unit. `tmp/rollup --each examples/cart.js
 
 A line's Each is its Total divided by the quantity ordered, and not by its own Needed or Started,
 even in a shared batch. Like the Cost of each, it's rounded up to four places. Every line is rounded
-by itself, so the lines under an assembly can come to a little more than its own Each.
+by itself, so the lines under an assembly can come to a little more than its own Each. They then end
+with a `rounding` line, which makes the column add up, as it does for 3 carts:
+
+      pack: 2 min each                  3        3      0.00    2.40      1.20    3.60    1.2000
+      rounding                                                                           -0.0001
 
 The bill may be `-` for standard input. The exit code is 1 if the bill or the order is refused, 2
 for a wrong command line or a file that can't be read, and 3 if output was lost. A loop is shown:
@@ -164,6 +168,8 @@ with the value taken under each heading, and a `from stock` line has the kind `:
 
 `estimate.unit_cost_of(line)` is the Each of any line in that estimate's `breakdown` or
 `shared_assemblies`, and `rollup.report(estimate, with_each: true)` has the column.
+`estimate.each_column(lines)` gives that column for one whole breakdown, as rows with a `depth`, a
+`line` and an `each`. A row whose `line` is none is a rounding.
 
 ## What's proved, and what isn't
 The proofs run from the `Bill` that `estimate` is given to the `Estimate` or the refusal that it

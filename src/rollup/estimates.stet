@@ -8,6 +8,7 @@ import ./costs { all_cents, Cost }
 import ./outlines { Line, lines_for, shared_lines }
 import ./problems { Problem }
 import ./purchases { Purchase }
+import ./roundings { EachRow }
 import ./shelves { StockedPart, has_too_much_stock, is_stock_list, stocked_parts }
 import ./totals
 
@@ -33,6 +34,12 @@ pub fn Estimate.unit_cost_of(self, line: Line) -> UnitCost {
   claim is_rounded_up(result, line.cost, @quantity)
 
   per_unit(line.cost, @quantity) else panic("no line costs more than its estimate's product")
+}
+
+// Returns the Each of every line in this estimate's `breakdown`, or in one of its
+// `shared_assemblies`, along with the roundings that make the column add up.
+pub fn Estimate.each_column(self, lines: [Line]) -> List<EachRow> {
+  roundings.each_column(self, lines)
 }
 
 // Whether `each` is the least price of four places at which `quantity` units cover `cost`.

@@ -101,6 +101,14 @@ test "a line can add the most that one unit can cost" {
   expect rollup.report(found, with_each: true).lines()[1].ends_with("  922,337,203,685,477.5807")
 }
 
+test "the lines under an assembly can come to more than the most that one unit can cost" {
+  parts = [component("gem", 922_337), component("box", 0.000001), component("tag", 0.000001)]
+  purchased = [part("gem", 1_000_000_000), part("box", 20_164_862_280.47), part("tag", 0.01)]
+  found = estimate(bill(purchased, [assembly("crown", parts)]), "crown", 99)
+  expect found.each_column(found.breakdown).map(row => row.each)
+    == [922_337_203_685_477.5807, 922_337_000_000_000, 203_685_477.5806, 0.0002, -0.0001]
+}
+
 test "a part that the order doesn't need can't make it too large" {
   expect estimate(crowns(9_000_000_000_000, 2), "box", 1000).cost == Cost { material: 2000 }
 }

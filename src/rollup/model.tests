@@ -384,13 +384,15 @@ test "the report prints every line, purchase and stocked part, with its exact fi
   expect report.count("Shared batch, included above:") == estimate.shared_assemblies.size
 }
 
-test "asking for Each adds it to every line of the breakdown, and changes nothing else" (
+fn is_rounding(row: Str) -> Bool { row.words().first() == "rounding" }
+
+test "asking for Each adds it to every line, and changes nothing else but for the roundings" (
   seed: u64,
   quantity: Order,
 ) {
   estimate = rollup.estimate(each_bill(seed), "part 0", quantity)
   plain = rollup.report(estimate).lines()
-  wide = rollup.report(estimate, with_each: true).lines()
+  wide = rollup.report(estimate, with_each: true).lines().filter(row => not is_rounding(row))
   expect wide.size == plain.size
 
   var added = List<Text>()

@@ -22,17 +22,30 @@ fn breakdown_table(estimate: Estimate, with_each: Bool) -> Text {
   ]
   if with_each { rows[0].push("Each") }
 
-  rows.append(estimate.breakdown.map(line => breakdown_row(estimate, line, with_each)))
+  rows.append(breakdown_rows(estimate, estimate.breakdown, with_each))
   for lines in estimate.shared_assemblies {
     rows.push([])
     rows.push(["Shared batch, included above:"])
-    rows.append(lines.map(line => breakdown_row(estimate, line, with_each)))
+    rows.append(breakdown_rows(estimate, lines, with_each))
   }
 
   aligned(rows)
 }
 
-fn breakdown_row(estimate: Estimate, line: Line, with_each: Bool) -> List<Text> {
+fn breakdown_rows(estimate: Estimate, lines: [Line], with_each: Bool) -> List<List<Text>> {
+  if not with_each { return lines.map(line => line_cells(line)) }
+
+  estimate.each_column(lines).map(row => {
+    cells: List<Text> = match row.line {
+      some(line) => line_cells(line)
+      none => ["  ".repeat(row.depth) + "rounding", "", "", "", "", "", ""]
+    }
+
+    cells + [row.each.text().with_commas()]
+  })
+}
+
+fn line_cells(line: Line) -> List<Text> {
   Line { depth, name, kind, cost } = line
   (note, needed, started): (Text, Text, Text) = match kind {
     :assembly(needed, started) => ("", number(needed), started.with_commas())
@@ -44,10 +57,8 @@ fn breakdown_row(estimate: Estimate, line: Line, with_each: Bool) -> List<Text> 
   }
 
   amounts = [cost.material, cost.labor, cost.overhead, cost.total()]
-  var row = ["  ".repeat(depth) + label(name) + note, needed, started]
+  ["  ".repeat(depth) + label(name) + note, needed, started]
     + amounts.map(amount => amount.text().with_commas())
-  if with_each { row.push(estimate.unit_cost_of(line).text().with_commas()) }
-  row
 }
 
 fn purchase_table(parts: [PartToBuy]) -> Text {

@@ -14,6 +14,7 @@ import ./outlines
 import ./problems
 import ./purchases
 import ./reports
+import ./roundings
 import ./shelves
 
 // Returns what it costs to deliver `quantity` good units of `product`, which can be any part in the
@@ -54,7 +55,7 @@ pub fn estimate(bill: Bill, product: Str, quantity: OrderQuantity) -> Estimate f
 }
 
 // Returns the breakdown, the parts to buy, the stock and the cost as plain-text tables.
-// `with_each` gives the breakdown a last column, Each, which is `found.unit_cost_of(line)`.
+// `with_each` gives the breakdown a last column, Each, which is `found.each_column(lines)`.
 pub fn report(found: Estimate, with_each: Bool = false) -> Text { reports.report(found, with_each) }
 
 // What goes in.
@@ -85,4 +86,5 @@ pub type LineKind = outlines.LineKind
 pub type Cost = costs.Cost
 pub type Money = costs.Money
 pub type UnitCost = estimates.UnitCost
+pub type EachRow = roundings.EachRow
 pub type Problem = problems.Problem

@@ -41,6 +41,19 @@ test "a line's unit cost is for one unit of the product, and is rounded up" {
   ]
 }
 
+test "a caller can get each rounding, which isn't a line of the breakdown" {
+  found = estimate(stools, "stool", 7)
+  rows = found.each_column(found.breakdown)
+  expect rows.filter_map(row => row.line) == found.breakdown
+  expect rows.size == 9 and rows[6] == EachRow { depth: 2, line: none, each: -0.0002 }
+}
+
+test "a caller can still print just the top levels of a breakdown" {
+  var found = estimate(stools, "stool", 7)
+  found.breakdown.retain(line => line.depth < 2)
+  expect not report(found, with_each: true).contains("rounding")
+}
+
 test "a purchased part can be the product" {
   expect estimate(stools, "dowel", 5).breakdown
     == [Line { depth: 0, name: "dowel", kind: :purchased(5), cost: Cost { material: 10 } }]
