@@ -71,6 +71,9 @@ test "components and price breaks follow the whole numbers started" {
     blank              107     107     1+  20.00  2,140.00
     insert             208     208     1+   0.50    104.00
 
+    Cheaper to buy  Buy  Price      Cost  Saving
+    blank           110  18.00  1,980.00  160.00
+
     Cost of 100   6,276.00
     Cost of each   62.7600
 

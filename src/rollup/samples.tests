@@ -1,7 +1,7 @@
 // Short ways to write the bills that tests use.
 import ./bills {
-  Assembly, Bill, Component, Lot, Minutes, Name, Operation, PriceBreak, PurchasedPart, Quantity,
-  Rate, WorkCenter, Yield,
+  Assembly, Bill, Component, Count, Lot, Minutes, Name, Operation, PriceBreak, PurchasedPart,
+  Quantity, Rate, WorkCenter, Yield,
 }
 
 // A minute here costs 1.00 in labor and 0.50 in overhead.
@@ -17,6 +17,11 @@ pub fn bill(
 
 pub fn part(name: Name, price: Rate) -> PurchasedPart {
   PurchasedPart { name, prices: [PriceBreak { from: 1, price }] }
+}
+
+// Each break is its `from` and its price.
+pub fn priced(name: Name, breaks: [(Count, Rate)]) -> PurchasedPart {
+  PurchasedPart { name, prices: breaks.map(((from, price)) => PriceBreak { from, price }) }
 }
 
 pub fn assembly(

@@ -56,6 +56,9 @@ test "the price break and the rounding apply to the shortfall" {
     bolt       400    400      0     0        36.00         0.00
     tube      2.25   2.25      0     0        27.00         0.00
 
+    Cheaper to buy    Buy  Price    Cost  Saving
+    bolt            1,500  0.085  127.50   16.50
+
     Cost of 10     474.00
     Cost of each  47.4000
 
