@@ -445,3 +445,54 @@ test "as printed, every money column adds up, and a rounding is only what's need
     }
   }
 }
+
+// The printed rows of the table with this heading, if there is one.
+fn printed_table(report: Str, heading: Str) -> List<Row> {
+  report.split_text("\n\n")
+    .filter(section => section.starts_with(heading))
+    .flat_map(section => section.lines()[1..].map(row => read_row(row)))
+}
+
+// This looks for no break, but tries each larger purchase, up to 1,000.
+fn Model.cheaper_row(self, part: PurchasedPart) -> Row? {
+  bought = @bought(part)
+  prices = part.prices.sorted_by(offer => offer.from)
+  var row: Row? = none, least = bought.paid
+  for count in bought.count + 1..=1000 {
+    price = (prices.last_where(offer => offer.from <= count) else continue).price
+    cost = to_cents(i128(count) * price.units, million)
+    if cost >= least { continue }
+
+    least = cost
+    amounts = [cost, bought.paid - cost].map(amount => amount.units * 10_000)
+    row = Row { indent: 0, label: part.name, numbers: [count * million, price.units] + amounts }
+  }
+
+  row
+}
+
+// The breaks are close together and cost about a cent each, so that many tie, or nearly do.
+fn with_close_breaks(take bill: Bill, seed: u64) -> Bill {
+  var rng = random.new(seed), changed = bill
+  for edit part in changed.purchased {
+    var starts = List.filled_by(40, from => from)
+    rng.shuffle(edit starts)
+    part.prices = starts[..1 + rng.below(12)].map(from => PriceBreak {
+      from,
+      price: Rate.units(rng.below(12) * 1250),
+    })
+  }
+
+  changed
+}
+
+test "the report gives the cheapest larger purchase of each part, if any costs less" (
+  seed: u64,
+  quantity: Order,
+) {
+  bill = each_bill(seed)
+  model = Model { bill: each(bill, with_close_breaks(bill, seed)), quantity }
+  report = rollup.report(rollup.estimate(model.bill, "part 0", quantity))
+  expect printed_table(report, "Cheaper to buy")
+    == model.bill.purchased.filter_map(part => model.cheaper_row(part))
+}
