@@ -28,6 +28,7 @@ None.
 10. Costing never alters the bill.
 11. The product's Each is the Cost of each.
 12. Asking for the Each column changes no other figure, and no refusal or exit code.
+13. If buying more of a part would cost less, the report says so.
 
 ## Other rules
 The owner has settled these:
@@ -48,6 +49,9 @@ The owner has settled these:
   that isn't made uses nothing, so it doesn't make another "(shared)".
 - A lot of an undefined part is refused, and so is a purchased part's lot with labor or overhead.
 - Nothing extra is bought to reach a cheaper break. So a larger order can cost less in all.
+- "Cheaper to buy" lists a part if exactly a higher break's `from` costs less, in whole cents, than
+  the supplier is paid, with or without `keep_surplus`. It gives the break that costs least, or the
+  smallest on a tie.
 - Overhead is charged by the hour, at the work center's rate, on setup time and on run time.
 - A quantity has six decimal places and is taken as written. At 0.166667 of a sheet each, six units
   buy 2 sheets, and at 0.166666 they buy 1.
@@ -77,4 +81,5 @@ These were chosen where SPEC.md is silent:
   92 quadrillion, and one unit a hundredth of that. More is refused as too large, and less never is.
 - The limit on a quantity also applies to On hand, Added and Left, and the limit on a batch to what
   a supplier is paid, even if most of that is added to stock. A figure that isn't shown has no
-  limit, such as the value left in a lot, or the stock of a part that this order doesn't need.
+  limit, such as the value left in a lot, the stock of a part that this order doesn't need, or the
+  cost of a break that saves nothing.

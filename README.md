@@ -132,6 +132,17 @@ Without it, the order would pay it all.
 The table of stock lists each part that the order needs and that has a lot or keeps its surplus.
 Costing never alters the bill, so update its lots yourself when a job goes ahead.
 
+## What a quote would hide
+Nothing extra is bought to reach a price break, but the report says where that would cost less. Say
+that bolts cost 0.12, or 0.085 from 1,500. With one in stock, an order for 1,500 buys the other
+1,499 for 179.88, and has this table before its closing costs:
+
+    Cheaper to buy    Buy  Price    Cost  Saving
+    bolt            1,500  0.085  127.50   52.38
+
+It gives the higher break that costs least, or the smallest on a tie. Saving is how much less the
+supplier would be paid, with or without `keep_surplus`.
+
 ## The library
 It's the folder src/rollup, and [rollup.stet](src/rollup/rollup.stet) lists all that it offers. It
 reads no files. From another project, with this one beside it as `costing`:
@@ -165,6 +176,7 @@ fn main() {
 
 For stock, give the `Bill` a `stock` of `Lot`s. `estimate.stocked_parts` has the rows of that table,
 with the value taken under each heading, and a `from stock` line has the kind `:from_stock`.
+`estimate.cheaper_to_buy` has the rows of that table.
 
 `estimate.unit_cost_of(line)` is the Each of any line in that estimate's `breakdown` or
 `shared_assemblies`, and `rollup.report(estimate, with_each: true)` has the column.

@@ -9,6 +9,7 @@ import ./outlines { Line, lines_for, shared_lines }
 import ./problems { Problem }
 import ./purchases { Purchase }
 import ./roundings { EachRow }
+import ./savings { CheaperBuy, cheaper_buys }
 import ./shelves { StockedPart, has_too_much_stock, is_stock_list, stocked_parts }
 import ./totals
 
@@ -23,6 +24,7 @@ pub data Estimate {
   shared_assemblies: List<List<Line>>,  // a breakdown for each assembly that has several uses
   purchased_parts: List<PartToBuy>,  // in order of name
   stocked_parts: List<StockedPart> = [],  // in order of name
+  cheaper_to_buy: List<CheaperBuy> = [],  // in order of name
 }
 
 // `needed` is the part's shortfall: its combined quantity, less what's taken from stock.
@@ -164,6 +166,7 @@ fn gather(costing: Costing, take stock: List<StockedPart>) -> Estimate? {
     shared_assemblies: layout.shared_assemblies(),
     purchased_parts: parts_to_buy(costing),
     stocked_parts: stock,
+    cheaper_to_buy: cheaper_buys(costing),
   }
 }
 

@@ -148,6 +148,13 @@ test "what the supplier is paid has to fit, even if the surplus is kept" {
   )
 }
 
+test "a higher break has no limit, whether it saves or costs too much to hold" {
+  most = 9_223_372_036_854_775_807
+  rod = samples.priced("rod", [(1, 2), (most - 1, 1), (most, 0)])
+  [buy] = estimate(bill([rod], []), "rod", 1).cheaper_to_buy else panic("one part is bought")
+  expect buy.purchase.quantity == most and buy.saving == 2
+}
+
 test "the value added doesn't count toward the batch's limit" {
   stocked = Bill { ..with_kept_rods(2, 649_657, 141_972_949_369.51), stock: [lot("rod", 1, 5)] }
   expect estimate(stocked, "top", 1).cost == Cost { material: 141_972_949_374.51 }

@@ -345,7 +345,7 @@ fn row_for(line: Line) -> Row {
   Row { indent: 2 * line.depth, label: line.name + note, numbers: counts + amounts }
 }
 
-test "the report prints every line, purchase and stocked part, with its exact figures" (
+test "the report prints every line and every row of its tables, with the exact figures" (
   seed: u64,
   quantity: Order,
 ) {
@@ -368,6 +368,16 @@ test "the report prints every line, purchase and stocked part, with its exact fi
     Row { indent: 0, label: part.name, numbers: quantities + values }
   })
 
+  savings = estimate.cheaper_to_buy.map(buy => {
+    Purchase { quantity: count, price_break, cost } = buy.purchase
+    amounts = [cost, buy.saving].map(amount => amount.units * 10_000)
+    Row {
+      indent: 0,
+      label: buy.name,
+      numbers: [count * million, price_break.price.units] + amounts,
+    }
+  })
+
   totals: List<Row> = [
     Row {
       indent: 0,
@@ -380,7 +390,7 @@ test "the report prints every line, purchase and stocked part, with its exact fi
   report = rollup.report(estimate)
   rows = report.lines().filter(row => not row.is_blank()).map(row => read_row(row))
   expect rows.filter(row => not row.numbers.is_empty())
-    == all_lines(estimate).map(row_for) + purchases + stock + totals
+    == all_lines(estimate).map(row_for) + purchases + stock + savings + totals
   expect report.count("Shared batch, included above:") == estimate.shared_assemblies.size
 }
 

@@ -65,6 +65,24 @@ pub fn buy(prices: PriceBreaks, needed: Count) -> Purchase? {
   Purchase { quantity, price_break, cost: Money.units(cents) }
 }
 
+// Returns the higher break that costs least, or the smallest on a tie, if it costs less than what's
+// `bought`.
+pub fn cheaper_than(bought: Purchase, prices: [PriceBreak]) -> Purchase? {
+  var best = bought
+  for offer in prices {
+    if offer.from <= bought.quantity { continue }
+
+    // A cost that's too large to hold is no saving.
+    cents = offer.from.mul_div(offer.price.units, rate_units_per_cent, :half_up) else continue
+    cost = Money.units(cents)
+    if cost < best.cost or (cost == best.cost and offer.from < best.quantity) {
+      best = Purchase { quantity: offer.from, price_break: offer, cost }
+    }
+  }
+
+  if best.cost < bought.cost { best } else { none }
+}
+
 // Returns what's left of a purchase once the order has `used` some, or none if that's too large to
 // hold.
 pub fn surplus_quantity(purchase: Purchase, used: Quantity) -> Quantity? {

@@ -3,6 +3,7 @@ import unicode { Align }
 import ./bills { Rate }
 import ./estimates { Estimate, PartToBuy }
 import ./outlines { Line }
+import ./savings { CheaperBuy }
 import ./shelves { StockedPart }
 
 pub fn report(estimate: Estimate, with_each: Bool = false) -> Text {
@@ -10,6 +11,7 @@ pub fn report(estimate: Estimate, with_each: Bool = false) -> Text {
     breakdown_table(estimate, with_each),
     purchase_table(estimate.purchased_parts),
     stock_table(estimate.stocked_parts),
+    savings_table(estimate.cheaper_to_buy),
     summary(estimate),
   ]
   sections.filter(section => not section.is_empty()).join("\n")
@@ -95,6 +97,23 @@ fn stock_table(parts: [StockedPart]) -> Text {
       number(part.left),
       part.value_taken.total().text().with_commas(),
       part.value_added.text().with_commas(),
+    ])
+  }
+
+  aligned(rows)
+}
+
+fn savings_table(buys: [CheaperBuy]) -> Text {
+  if buys.is_empty() { return "" }
+
+  var rows: List<List<Text>> = [["Cheaper to buy", "Buy", "Price", "Cost", "Saving"]]
+  for buy in buys {
+    rows.push([
+      label(buy.name),
+      buy.purchase.quantity.with_commas(),
+      price(buy.purchase.price_break.price),
+      buy.purchase.cost.text().with_commas(),
+      buy.saving.text().with_commas(),
     ])
   }
 

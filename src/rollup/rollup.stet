@@ -15,6 +15,7 @@ import ./problems
 import ./purchases
 import ./reports
 import ./roundings
+import ./savings
 import ./shelves
 
 // Returns what it costs to deliver `quantity` good units of `product`, which can be any part in the
@@ -81,6 +82,7 @@ pub type Estimate = estimates.Estimate
 pub type PartToBuy = estimates.PartToBuy
 pub type Purchase = purchases.Purchase
 pub type StockedPart = shelves.StockedPart
+pub type CheaperBuy = savings.CheaperBuy
 pub type Line = outlines.Line
 pub type LineKind = outlines.LineKind
 pub type Cost = costs.Cost
