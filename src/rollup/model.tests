@@ -506,3 +506,23 @@ test "the report gives the cheapest larger purchase of each part, if any costs l
   expect printed_table(report, "Cheaper to buy")
     == model.bill.purchased.filter_map(part => model.cheaper_row(part))
 }
+
+// An assembly's whole cost is read from its line, which the tests above check.
+fn Model.leftover_row(self, name: Str, lines: [Line]) -> Row? {
+  made = @needed(name) * million
+  left = made - @shortfall(name)
+  if left == 0 { return none }
+
+  whole = sum(lines.filter(line => line.name == name and line.kind is :assembly(_, _)))
+  cents = whole.total().units - @value_taken(name).total().units
+  value = to_cents(i128(cents) * left, i128(made) * 100)
+  Row { indent: 0, label: name, numbers: [made, left, value.units * 10_000] }
+}
+
+test "the report shows all that's made and not used, and its value" (seed: u64, quantity: Order) {
+  model = Model { bill: each_bill(seed), quantity }
+  estimate = rollup.estimate(model.bill, "part 0", quantity)
+  names = List.filled_by(5, number => "part {number}")
+  expect printed_table(rollup.report(estimate), "Made, not used")
+    == names.filter_map(name => model.leftover_row(name, all_lines(estimate)))
+}
