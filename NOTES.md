@@ -29,6 +29,7 @@ None.
 11. The product's Each is the Cost of each.
 12. Asking for the Each column changes no other figure, and no refusal or exit code.
 13. If buying more of a part would cost less, the report says so.
+14. If the order pays for part of a made unit that it doesn't use, the report says so.
 
 ## Other rules
 The owner has settled these:
@@ -52,6 +53,9 @@ The owner has settled these:
 - "Cheaper to buy" lists a part if exactly a higher break's `from` costs less, in whole cents, than
   the supplier is paid, with or without `keep_surplus`. It gives the break that costs least, or the
   smallest on a tie.
+- "Made, not used" lists each assembly whose shortfall isn't whole, once. Left over is its good
+  units less the shortfall. Value is its cost less its own `from stock` line, times Left over,
+  divided by Made, to the nearest cent. The table of stock doesn't count it.
 - Overhead is charged by the hour, at the work center's rate, on setup time and on run time.
 - A quantity has six decimal places and is taken as written. At 0.166667 of a sheet each, six units
   buy 2 sheets, and at 0.166666 they buy 1.

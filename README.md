@@ -143,6 +143,17 @@ that bolts cost 0.12, or 0.085 from 1,500. With one in stock, an order for 1,500
 It gives the higher break that costs least, or the smallest on a tie. Saving is how much less the
 supplier would be paid, with or without `keep_surplus`.
 
+An assembly is made in whole units, and the order pays for them all. If its shortfall isn't whole, a
+second table shows what's left. Say that 100 tiles need one mix, which costs 500.00 to make. With
+half a mix in stock, a whole one is still made:
+
+    Made, not used  Made  Left over   Value
+    mix                1        0.5  250.00
+
+Made is the good units. Value is the left-over part's share of what they cost, which is the
+assembly's line less its own `from stock` line. It isn't added to stock. Both tables are in order of
+name, and an empty one is left out.
+
 ## The library
 It's the folder src/rollup, and [rollup.stet](src/rollup/rollup.stet) lists all that it offers. It
 reads no files. From another project, with this one beside it as `costing`:
@@ -176,7 +187,7 @@ fn main() {
 
 For stock, give the `Bill` a `stock` of `Lot`s. `estimate.stocked_parts` has the rows of that table,
 with the value taken under each heading, and a `from stock` line has the kind `:from_stock`.
-`estimate.cheaper_to_buy` has the rows of that table.
+`estimate.cheaper_to_buy` and `estimate.made_not_used` have the rows of those two tables.
 
 `estimate.unit_cost_of(line)` is the Each of any line in that estimate's `breakdown` or
 `shared_assemblies`, and `rollup.report(estimate, with_each: true)` has the column.

@@ -5,6 +5,7 @@ import ./catalogs { Catalog, is_catalog_of }
 import ./ceilings { none_costs_more }
 import ./costings { Costing }
 import ./costs { all_cents, Cost }
+import ./leftovers { Leftover, made_not_used }
 import ./outlines { Line, lines_for, shared_lines }
 import ./problems { Problem }
 import ./purchases { Purchase }
@@ -25,6 +26,7 @@ pub data Estimate {
   purchased_parts: List<PartToBuy>,  // in order of name
   stocked_parts: List<StockedPart> = [],  // in order of name
   cheaper_to_buy: List<CheaperBuy> = [],  // in order of name
+  made_not_used: List<Leftover> = [],  // in order of name
 }
 
 // `needed` is the part's shortfall: its combined quantity, less what's taken from stock.
@@ -167,6 +169,7 @@ fn gather(costing: Costing, take stock: List<StockedPart>) -> Estimate? {
     purchased_parts: parts_to_buy(costing),
     stocked_parts: stock,
     cheaper_to_buy: cheaper_buys(costing),
+    made_not_used: made_not_used(costing),
   }
 }
 

@@ -28,6 +28,14 @@ test "several uses can add up to the largest quantity" {
   expect estimate(with_rods([9_223_372_036_854, 0.775808]), "top", 1) fails :too_large("rod")
 }
 
+test "the largest quantity can leave part of a unit over, though more than that is made" {
+  top = assembly("top", [component("mix", 9_223_372_036_854.775807)])
+  mix = assembly("mix", [component("resin", 0.5)])
+  found = estimate(bill([part("resin", 20)], [top, mix]), "top", 1)
+  expect found.made_not_used
+    == [rollup.Leftover { name: "mix", made: 9_223_372_036_855, left_over: 0.224193, value: 2.24 }]
+}
+
 test "more units can be started than a quantity could hold" {
   sift = operation("sift", yield: 0.000001)
   dust = bill([], [assembly("dust", [], [sift, sift])])

@@ -378,6 +378,12 @@ test "the report prints every line and every row of its tables, with the exact f
     }
   })
 
+  leftovers = estimate.made_not_used.map(row => Row {
+    indent: 0,
+    label: row.name,
+    numbers: [row.made * million, row.left_over.units, row.value.units * 10_000],
+  })
+
   totals: List<Row> = [
     Row {
       indent: 0,
@@ -390,7 +396,7 @@ test "the report prints every line and every row of its tables, with the exact f
   report = rollup.report(estimate)
   rows = report.lines().filter(row => not row.is_blank()).map(row => read_row(row))
   expect rows.filter(row => not row.numbers.is_empty())
-    == all_lines(estimate).map(row_for) + purchases + stock + savings + totals
+    == all_lines(estimate).map(row_for) + purchases + stock + savings + leftovers + totals
   expect report.count("Shared batch, included above:") == estimate.shared_assemblies.size
 }
 

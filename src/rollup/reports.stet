@@ -2,6 +2,7 @@
 import unicode { Align }
 import ./bills { Rate }
 import ./estimates { Estimate, PartToBuy }
+import ./leftovers { Leftover }
 import ./outlines { Line }
 import ./savings { CheaperBuy }
 import ./shelves { StockedPart }
@@ -12,6 +13,7 @@ pub fn report(estimate: Estimate, with_each: Bool = false) -> Text {
     purchase_table(estimate.purchased_parts),
     stock_table(estimate.stocked_parts),
     savings_table(estimate.cheaper_to_buy),
+    leftover_table(estimate.made_not_used),
     summary(estimate),
   ]
   sections.filter(section => not section.is_empty()).join("\n")
@@ -114,6 +116,22 @@ fn savings_table(buys: [CheaperBuy]) -> Text {
       price(buy.purchase.price_break.price),
       buy.purchase.cost.text().with_commas(),
       buy.saving.text().with_commas(),
+    ])
+  }
+
+  aligned(rows)
+}
+
+fn leftover_table(leftovers: [Leftover]) -> Text {
+  if leftovers.is_empty() { return "" }
+
+  var rows: List<List<Text>> = [["Made, not used", "Made", "Left over", "Value"]]
+  for leftover in leftovers {
+    rows.push([
+      label(leftover.name),
+      leftover.made.with_commas(),
+      number(leftover.left_over),
+      leftover.value.text().with_commas(),
     ])
   }
 

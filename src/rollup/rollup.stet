@@ -9,6 +9,7 @@ pub module
 import ./bills
 import ./costs
 import ./estimates
+import ./leftovers
 import ./mistakes
 import ./outlines
 import ./problems
@@ -55,7 +56,7 @@ pub fn estimate(bill: Bill, product: Str, quantity: OrderQuantity) -> Estimate f
   Estimate.of(bill, product, quantity)
 }
 
-// Returns the breakdown, the parts to buy, the stock and the cost as plain-text tables.
+// Returns the estimate as plain-text tables, and leaves out any that's empty.
 // `with_each` gives the breakdown a last column, Each, which is `found.each_column(lines)`.
 pub fn report(found: Estimate, with_each: Bool = false) -> Text { reports.report(found, with_each) }
 
@@ -83,6 +84,7 @@ pub type PartToBuy = estimates.PartToBuy
 pub type Purchase = purchases.Purchase
 pub type StockedPart = shelves.StockedPart
 pub type CheaperBuy = savings.CheaperBuy
+pub type Leftover = leftovers.Leftover
 pub type Line = outlines.Line
 pub type LineKind = outlines.LineKind
 pub type Cost = costs.Cost

@@ -54,6 +54,14 @@ test "a caller can still print just the top levels of a breakdown" {
   expect not report(found, with_each: true).contains("rounding")
 }
 
+test "a shared assembly is left over once, and half a cent of its value rounds up" {
+  top = assembly("top", [component("mix", 0.25), component("mix", 0.25)])
+  source = bill([part("resin", 0.05)], [top, assembly("mix", [component("resin")])])
+  expect estimate(source, "top", 1).made_not_used
+    == [Leftover { name: "mix", made: 1, left_over: 0.5, value: 0.03 }]
+  expect estimate(source, "top", 2).made_not_used.is_empty()
+}
+
 test "a purchased part can be the product" {
   expect estimate(stools, "dowel", 5).breakdown
     == [Line { depth: 0, name: "dowel", kind: :purchased(5), cost: Cost { material: 10 } }]
