@@ -112,6 +112,51 @@ test "a padded name is quoted in the table of stock too" {
   ]
 }
 
+test "parts that would look like each other, or like the report's own lines, are quoted" {
+  purchased = [
+    part("bolt", 0.12),
+    part("bolt ", 0.5),
+    part("from stock", 1),
+    part("rounding", 2),
+    part("\u{2800}nut", 0.25),
+  ]
+
+  kit = assembly("kit", purchased.map(used => component(used.name)))
+  source = bill(purchased, [kit], [samples.lot("kit", 1, 2)])
+  expect report(Estimate.of(source, "kit", 3)) == """
+    Item            Needed  Started  Material  Labor  Overhead  Total
+    kit                  3        2      9.74   0.00      0.00   9.74
+      from stock         1               2.00   0.00      0.00   2.00
+      bolt               2               0.24   0.00      0.00   0.24
+      "bolt "            2               1.00   0.00      0.00   1.00
+      "from stock"       2               2.00   0.00      0.00   2.00
+      "rounding"         2               4.00   0.00      0.00   4.00
+      "\u{2800}nut"             2               0.50   0.00      0.00   0.50
+
+    Purchased part  Needed  Bought  Break  Price  Cost
+    bolt                 2       2     1+   0.12  0.24
+    "bolt "              2       2     1+   0.50  1.00
+    "from stock"         2       2     1+   1.00  2.00
+    "rounding"           2       2     1+   2.00  4.00
+    "\u{2800}nut"               2       2     1+   0.25  0.50
+
+    Stock  On hand  Taken  Added  Left  Value taken  Value added
+    kit          1      1      0     0         2.00         0.00
+
+    Cost of 3       9.74
+    Cost of each  3.2467
+
+    """
+}
+
+test "an operation's name is only quoted for how it begins" {
+  names: List<Name> = ["fit ", "from stock", "rounding", "\u{2800}fit"]
+  top = assembly("top", [], names.map(name => operation(name)))
+  rows = report(Estimate.of(bill([], [top]), "top", 1)).lines()
+  expect rows[2..6].map(row => row.cut(':').0)
+    == ["  fit ", "  from stock", "  rounding", "  \"\u{2800}fit\""]
+}
+
 test "a price has at least its cents" {
   expect [price(0), price(1200), price(0.5), price(0.000125)]
     == ["0.00", "1,200.00", "0.50", "0.000125"]
