@@ -63,7 +63,7 @@ test "a part number that's padded with spaces stays at its own level" {
     """
 }
 
-// Spaces of several widths, invisible marks, a blank letter, a lone accent and control characters.
+// Spaces of several widths, invisible marks, two blank signs, a lone accent and control characters.
 const unseen: List<Text> = [
   " ",
   "\u{a0}",
@@ -72,6 +72,7 @@ const unseen: List<Text> = [
   "\u{200e}",
   "\u{feff}",
   "\u{3164}",
+  "\u{2800}",
   "\u{301}",
   "\t",
   "\n",
@@ -82,7 +83,8 @@ fn margin(row: Str) -> Int {
   var columns = 0
   for c in row.chars {
     width = unicode.char_width(c)
-    if width > 0 and not c.is_space() and not unicode.is_default_ignorable(c) { break }
+    is_blank = c.is_space() or c == '\u{2800}' or unicode.is_default_ignorable(c)
+    if width > 0 and not is_blank { break }
     columns += width
   }
 
@@ -155,6 +157,35 @@ test "an operation's name is only quoted for how it begins" {
   rows = report(Estimate.of(bill([], [top]), "top", 1)).lines()
   expect rows[2..6].map(row => row.cut(':').0)
     == ["  fit ", "  from stock", "  rounding", "  \"\u{2800}fit\""]
+}
+
+// The part that a reader takes a row to be about, or none if it looks like one of the report's own
+// lines. Blanks around a name only show between quotes.
+fn part_seen(row: Str) -> Text? {
+  cell = row[..row.find_in(ascii_set("-0123456789")) else row.size].trim().trim_suffix(" (shared)")
+  if cell.starts_with("\"") { return cell.trim_prefix("\"").trim_suffix("\"") }
+
+  seen = cell.replace("\u{2800}", " ").trim()
+  if seen == "from stock" or seen == "rounding" { none } else { seen }
+}
+
+test "in every table, a reader can tell just which part a row is about" {
+  name: Name =
+    each("", " ", "\u{2800}") + each("bolt", "from stock", "rounding") + each("", " ", "  ")
+
+  // A purchase is in the breakdown and three tables. An assembly is there thrice, and in two.
+  (bought, made, count): (Name, Name, Int) = each((name, "mix", 4), ("resin", name, 5))
+  source = bill(
+    [samples.priced(bought, [(1, 10), (2, 1)])],
+    [
+      assembly("top", [component(made, 0.1), component(made, 0.1)]),
+      assembly(made, [component(bought)]),
+    ],
+    [samples.lot(bought, 0.5, 1), samples.lot(made, 0.1, 1)],
+  )
+
+  rows = report(Estimate.of(source, "top", 3), with_each: true).lines()
+  expect rows.count(row => part_seen(row) == name) == count
 }
 
 test "a price has at least its cents" {
