@@ -78,6 +78,7 @@ These were chosen where SPEC.md is silent:
   operations. Names are compared exactly, including their case.
 - In the tables, a name that begins with a space or an invisible character is put in quotes, so that
   a line's indent always shows its level.
+- "Ends with a space", for which a part's name is quoted, means the ordinary space, U+0020.
 - An assembly may list a part twice, which counts as two uses. Its operations may share a name,
   unless a component is added at that name.
 - A part's combined quantity, and the minutes of a setup or of a whole run, can be up to about 9

@@ -69,6 +69,11 @@ with a `rounding` line, which makes the column add up, as it does for 3 carts:
       pack: 2 min each                  3        3      0.00    2.40      1.20    3.60    1.2000
       rounding                                                                           -0.0001
 
+In every table, a name is put in quotes if it begins with a space, an invisible character or the
+blank Braille pattern, U+2800. So is a part's name that ends with a space, or is exactly
+`from stock` or `rounding`. Other look-alikes aren't caught, such as a no-break space at the end of
+a name, or the same letter from another alphabet.
+
 The bill may be `-` for standard input. The exit code is 1 if the bill or the order is refused, 2
 for a wrong command line or a file that can't be read, and 3 if output was lost. A loop is shown:
 

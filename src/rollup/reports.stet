@@ -60,8 +60,14 @@ fn line_cells(line: Line) -> List<Text> {
       (": {number(minutes)} min each", good.with_commas(), started.with_commas())
   }
 
+  shown = if kind is :from_stock(_) | :setup(_) | :run(_, _, _) {
+    label(name)
+  } else {
+    part_label(name)
+  }
+
   amounts = [cost.material, cost.labor, cost.overhead, cost.total()]
-  ["  ".repeat(depth) + label(name) + note, needed, started]
+  ["  ".repeat(depth) + shown + note, needed, started]
     + amounts.map(amount => amount.text().with_commas())
 }
 
@@ -72,7 +78,7 @@ fn purchase_table(parts: [PartToBuy]) -> Text {
   for part in parts {
     purchase = part.purchase
     rows.push([
-      label(part.name),
+      part_label(part.name),
       number(part.needed),
       purchase.quantity.with_commas(),
       "{purchase.price_break.from.with_commas()}+",
@@ -92,7 +98,7 @@ fn stock_table(parts: [StockedPart]) -> Text {
   ]
   for part in parts {
     rows.push([
-      label(part.name),
+      part_label(part.name),
       number(part.on_hand),
       number(part.taken),
       number(part.added),
@@ -111,7 +117,7 @@ fn savings_table(buys: [CheaperBuy]) -> Text {
   var rows: List<List<Text>> = [["Cheaper to buy", "Buy", "Price", "Cost", "Saving"]]
   for buy in buys {
     rows.push([
-      label(buy.name),
+      part_label(buy.name),
       buy.purchase.quantity.with_commas(),
       price(buy.purchase.price_break.price),
       buy.purchase.cost.text().with_commas(),
@@ -128,7 +134,7 @@ fn leftover_table(leftovers: [Leftover]) -> Text {
   var rows: List<List<Text>> = [["Made, not used", "Made", "Left over", "Value"]]
   for leftover in leftovers {
     rows.push([
-      label(leftover.name),
+      part_label(leftover.name),
       leftover.made.with_commas(),
       number(leftover.left_over),
       leftover.value.text().with_commas(),
@@ -162,8 +168,19 @@ fn label(name: Str) -> Text {
   if name.chars.first() is some(first) and is_visible(first) { name } else { "\"{name}\"" }
 }
 
+// A part's name is also put in quotes if it would look like another's, or like one of the report's
+// own lines.
+fn part_label(name: Str) -> Text {
+  if name.ends_with(" ") or name is "from stock" | "rounding" { "\"{name}\"" } else { label(name) }
+}
+
+const blank_braille: Char = '\u{2800}'
+
 fn is_visible(c: Char) -> Bool {
-  unicode.char_width(c) > 0 and not c.is_space() and not unicode.is_default_ignorable(c)
+  unicode.char_width(c) > 0
+    and not c.is_space()
+    and not unicode.is_default_ignorable(c)
+    and c != blank_braille
 }
 
 fn number<D: Decimal>(value: D) -> Text { value.text().without_trailing_zeros().with_commas() }
