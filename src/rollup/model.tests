@@ -407,9 +407,17 @@ test "asking for Each adds it to every line, and changes nothing else but for th
   quantity: Order,
 ) {
   estimate = rollup.estimate(each_bill(seed), "part 0", quantity)
-  plain = rollup.report(estimate).lines()
-  wide = rollup.report(estimate, with_each: true).lines().filter(row => not is_rounding(row))
+  var plain = rollup.report(estimate).lines().map(row => Text(row))
+  rows = rollup.report(estimate, with_each: true).lines()
+  wide = rows.filter(row => not is_rounding(row))
   expect wide.size == plain.size
+
+  // "rounding" may be the widest name, though never beside the heading of a shared batch.
+  width = plain[0].cut_text("  Needed").0.size
+  widest = rows.filter(is_rounding).map(row => read_row(row).indent + "rounding".size).max() else 0
+  for edit row in plain[..=estimate.breakdown.size] {
+    row.insert(width, " ".repeat(max(widest - width, 0)))
+  }
 
   var added = List<Text>()
   for at, row in wide {
