@@ -60,4 +60,7 @@ expect_text out --each
 if [ -w /dev/full ]; then
   expect_exit 3 sh -c '"$PROGRAM" "$1" cart 100 > /dev/full' sh "$examples/cart.json"
   expect_text err 'the output is incomplete'
+
+  expect_exit 3 sh -c '"$PROGRAM" --help > /dev/full'
+  expect_text err 'the output is incomplete'
 fi
