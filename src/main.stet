@@ -32,6 +32,15 @@ fn give_up(failure: Failure, message: Str) -> u8 {
   io.report(failure.exit_code, "rollup: {system.unquoted_line(message)}")
 }
 
+// Returns the exit code. All output goes through here, so that any loss of it gets the same code.
+fn print(output: Str) -> u8 {
+  io.with_stdout(add => add(output)) catch e {
+    return give_up(:write_failed, "the output is incomplete: {e}")
+  }
+
+  0
+}
+
 // Says what's wrong, and on which line. Some of json's reasons give the line already.
 fn describe(problem: json.Error, source: [u8]) -> Text {
   message = problem.public_message()
@@ -42,7 +51,11 @@ fn describe(problem: json.Error, source: [u8]) -> Text {
 }
 
 fn main() -> u8 {
-  options = cli.read<Options>("rollup") catch e { return cli.report(e) }
+  options = cli.read<Options>("rollup", prints_help: false) catch e {
+    if e.reason is not :help { return cli.report(e) }
+    return print(e.help.map(line => "{line}\n").join(""))
+  }
+
   source = io.reader_or_stdin(options.bill.path()).read_all() catch e {
     return give_up(:read_failed, "{e}")
   }
@@ -52,9 +65,5 @@ fn main() -> u8 {
     return give_up(:refused, "{problem}")
   }
 
-  io.with_stdout(print => print(rollup.report(estimate, with_each: options.each))) catch e {
-    return give_up(:write_failed, "the output is incomplete: {e}")
-  }
-
-  0
+  print(rollup.report(estimate, with_each: options.each))
 }
