@@ -234,6 +234,9 @@ These are **proved** of every estimate:
 - A line's Each, as `unit_cost_of` gives it, is its Total divided by the quantity ordered, and
   rounded up to four places. The product's is the cost of each. That's for the estimate's own lines:
   given another's, `unit_cost_of` still divides by this order's quantity, and may panic.
+- `each_column` gives just a breakdown's lines, in order, with those Eaches, and its roundings. Each
+  assembly's Each is the sum of the rows one level under it. A rounding is always negative, and is
+  the last row at its level. It's never too large to hold.
 - No line of a breakdown costs more than the product, even in a shared batch, so no Each is too
   large to hold.
 
@@ -260,13 +263,14 @@ about panics inside Stet's libraries, or about time and memory.
 These are **only tested**:
 - Reading the JSON, which includes its defaults and what it refuses.
 - The printed tables, which are read back and compared with the estimate on random bills.
-- That the Each column shows every line's figure, and changes nothing else in the report.
+- That the printed Each column shows every line's figure, adds up, and changes no other figure.
+- Which names are put in quotes.
 - The command's arguments, messages and exit codes.
 - Each limit in NOTES.md, from both sides, and which part is named when an order is too large.
 - That 0.166666 buys the right number of sheets, for the smallest orders and the last up to 250,000.
 - That very large bills are costed quickly. The printed tables are only tested to 1,000 levels deep,
   since every row is as wide as the deepest indent: 10,000 levels print 200 MB.
-- That a bill with neither `stock` nor `keep_surplus` prints just what it did before they existed.
+- That a bill with neither `stock` nor `keep_surplus` has no `from stock` line or table of stock.
 - Adding the library to another project as shown above.
 
 Costs, quantities and stock are also compared with a plain model on random bills, in case a claim is

@@ -43,11 +43,14 @@ pub fn Estimate.unit_cost_of(self, line: Line) -> UnitCost {
 // Returns the Each of every line in this estimate's `breakdown`, or in one of its
 // `shared_assemblies`, along with the roundings that make the column add up.
 pub fn Estimate.each_column(self, lines: [Line]) -> List<EachRow> {
-  roundings.each_column(self, lines)
+  claim roundings.is_column_for(result, lines, @quantity)
+  claim if totals.adds_up(lines) { roundings.adds_up(result) }
+
+  roundings.each_column(self, lines) else panic("an estimate's lines add up")
 }
 
 // Whether `each` is the least price of four places at which `quantity` units cover `cost`.
-spec fn is_rounded_up(each: UnitCost, cost: Cost, quantity: Int) -> Bool {
+pub spec fn is_rounded_up(each: UnitCost, cost: Cost, quantity: Int) -> Bool {
   (each.units - 1) * quantity < all_cents(cost) * 100 <= each.units * quantity
 }
 

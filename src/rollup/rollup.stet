@@ -28,6 +28,12 @@ pub fn estimate(bill: Bill, product: Str, quantity: OrderQuantity) -> Estimate f
   // In material, labor and overhead, an assembly's line is the sum of the lines under it.
   claim if succeeds { estimates.adds_up(result) }
 
+  // So is its Each, counting any rounding.
+  claim if succeeds { roundings.adds_up(result.each_column(result.breakdown)) }
+  claim if succeeds {
+    every lines in result.shared_assemblies { roundings.adds_up(result.each_column(lines)) }
+  }
+
   // The product's Each is the cost of each.
   claim if succeeds { result.unit_cost_of(result.breakdown[0]) == result.unit_cost }
 

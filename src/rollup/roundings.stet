@@ -1,38 +1,313 @@
 // Makes the Each column add up. Every line's Each is rounded up by itself, so those under an
 // assembly can come to more than its own. A last row under it then takes the difference back.
-import ./estimates { Estimate, UnitCost }
+import ./estimates { Estimate, UnitCost, is_rounded_up }
 import ./outlines { Line }
+import ./totals { cents_under }
 
 // A row with no `line` is a rounding. It ends the rows under the last assembly that's one level up.
 pub data EachRow { depth: Int, line: Line?, each: UnitCost }
 
+// Whether the rows are just these lines, each with its own Each, and roundings in their places.
+pub spec fn is_column_for(rows: [EachRow], lines: [Line], quantity: Int) -> Bool {
+  rows.filter_map(row => row.line) == lines
+    and (every row in rows { has_right_figure(row, quantity) })
+    and has_roundings_last(rows)
+}
+
+spec fn has_right_figure(row: EachRow, quantity: Int) -> Bool {
+  line = row.line else return row.depth > 0 and row.each < 0
+  row.depth == line.depth and is_rounded_up(row.each, line.cost, quantity)
+}
+
+// Whether every rounding follows other rows at its level, and ends them.
+spec fn has_roundings_last(rows: [EachRow]) -> Bool {
+  every at, row in rows {
+    if row.line is none {
+      at > 0
+        and rows[at - 1].depth >= row.depth
+        and (at + 1 == rows.size or rows[at + 1].depth < row.depth)
+    }
+  }
+}
+
+// Whether each assembly's Each is the sum of the rows one level under it.
+pub spec fn adds_up(rows: [EachRow]) -> Bool {
+  every at, row in rows {
+    if is_assembly(row) { row.each.units == each_under(row.depth, rows[at + 1..]) }
+  }
+}
+
+spec fn is_assembly(row: EachRow) -> Bool {
+  row.line is some(line) and line.kind is :assembly(_, _)
+}
+
+// Adds up the rows one level below `depth`, until the next that's no deeper than `depth`.
+spec fn each_under(depth: Int, rest: [EachRow]) -> Int {
+  next = rest.first() else return 0
+  if next.depth <= depth { return 0 }
+  each_under(depth, rest[1..]) + if next.depth == depth + 1 { next.each.units } else { 0 }
+}
+
 // An assembly that may have more lines under it. `balance` is its Each, less theirs so far.
 data Open { depth: Size, balance: UnitCost }
 
-pub fn each_column(estimate: Estimate, lines: [Line]) -> List<EachRow> {
+// Returns none if a rounding is too large to hold, which takes lines that don't add up.
+pub fn each_column(estimate: Estimate, lines: [Line]) -> List<EachRow>? {
+  spec quantity = estimate.quantity
+  spec is_sound = totals.adds_up(lines)
+
+  claim if result is some(rows) { is_column_for(rows, lines, quantity) }
+  claim if is_sound { result is some(rows) and adds_up(rows) }
+
   var rows = List<EachRow>(), open = List<Open>()
-  for line in lines {
-    close_from(line.depth, edit open, edit rows)
+  for done, line in lines {
+    invariant is_column_for(rows, lines[..done], quantity) and is_stack_for(open, rows)
+    invariant rows.is_empty() or rows[rows.size - 1].line is not none
+    invariant if is_sound {
+      has_balances(open, rows) and has_all_above(open, rows, 1 << 57)
+    }
+
+    invariant if is_sound {
+      every assembly in open { is_near(assembly, lines[done..], quantity, done) }
+    }
+
+    close_from(line.depth, edit open, edit rows, proof_only(quantity))
+    spec before = open
     each = estimate.unit_cost_of(line)
     if edit open.last() is some(parent) and parent.depth + 1 == line.depth {
-      parent.balance = parent.balance.checked_sub(each) else panic("a breakdown adds up")
+      prove if is_sound { is_near(parent, lines[done..], quantity, done) }
+      prove if is_sound { parent.balance.units - each.units >= -done - 1 } by {
+        balance_stays_small(parent, lines[done..], each, quantity, done)
+      }
+
+      parent.balance = try parent.balance.checked_sub(each)
     }
 
     if line.kind is :assembly(_, _) { open.push(Open { depth: line.depth, balance: each }) }
-    rows.push(EachRow { depth: line.depth, line, each })
+    row = EachRow { depth: line.depth, line, each }
+    prove is_after(open, before, line, each)
+    proof line_keeps_stack(before, open, rows, row)
+    prove if is_sound {
+      has_balances(open, rows + [row]) and has_all_above(open, rows + [row], 1 << 57)
+    } by {
+      line_keeps_balances(before, open, rows, row)
+    }
+
+    prove if is_sound {
+      every assembly in open { is_near(assembly, lines[done + 1..], quantity, done + 1) }
+    } by {
+      line_keeps_near(before, open, lines, done, each, quantity)
+    }
+
+    rows.push(row)
   }
 
-  close_from(0, edit open, edit rows)
+  close_from(0, edit open, edit rows, proof_only(quantity))
   rows
 }
 
 // Ends each open assembly that's at `depth` or deeper, with a rounding if it needs one.
-fn close_from(depth: Size, edit open: List<Open>, edit rows: List<EachRow>) {
+fn close_from(
+  depth: Size,
+  edit open: List<Open>,
+  edit rows: List<EachRow>,
+  quantity: ProofOnly<Int>,
+) {
+  spec is_sound = has_balances(old open, old rows)
+    and has_all_above(old open, old rows, depth)
+    and every assembly in old open { assembly.depth < depth or assembly.balance <= 0 }
+
+  proved require is_stack_for(open, rows), has_roundings_last(rows)
+  proved require rows.is_empty() or rows[rows.size - 1].line is not none
+  proved require every row in rows { has_right_figure(row, quantity) }
+  claim open.size <= (old open).size and open == (old open)[..open.size]
+  claim every assembly in open { assembly.depth < depth }
+  claim is_column_for(rows, (old rows).filter_map(row => row.line), quantity)
+    and is_stack_for(open, rows)
+  claim rows.is_empty() or rows[rows.size - 1].line is not none or rows[rows.size - 1].depth > depth
+  claim if is_sound {
+    has_balances(open, rows) and has_all_above(open, rows, depth)
+  }
+
   while open.last() is some(last) and last.depth >= depth {
+    invariant open.size <= (old open).size and open == (old open)[..open.size]
+    invariant is_column_for(rows, (old rows).filter_map(row => row.line), quantity)
+      and is_stack_for(open, rows)
+    invariant rows.is_empty()
+      or rows[rows.size - 1].line is not none
+      or rows[rows.size - 1].depth > depth
+    invariant if is_sound {
+      has_balances(open, rows) and has_all_above(open, rows, depth)
+    }
+
     if last.balance < 0 {
-      rows.push(EachRow { depth: last.depth + 1, line: none, each: last.balance })
+      row = EachRow { depth: last.depth + 1, line: none, each: last.balance }
+      prove if is_sound {
+        has_balances(open[..open.size - 1], rows + [row])
+          and has_all_above(open[..open.size - 1], rows + [row], depth)
+      } by {
+        rounding_keeps_balances(open, rows, row, depth)
+      }
+
+      rows.push(row)
     }
 
     _ = open.pop()
+  }
+}
+
+// Whether the open assemblies are nested, and a rounding for any of them would be in its place.
+spec fn is_stack_for(open: [Open], rows: [EachRow]) -> Bool {
+  last = rows.last() else return open.is_empty()
+  (every at, inner in open {
+    every outer in 0..at { open[outer].depth < inner.depth }
+  })
+    and every assembly in open {
+      (assembly.balance >= 0 or assembly.depth < last.depth)
+        and (last.line is not none or assembly.depth + 1 < last.depth)
+    }
+}
+
+spec fn is_open(rows: [EachRow], at: Int) -> Bool {
+  require 0 <= at < rows.size
+
+  every later in rows[at + 1..] { later.depth > rows[at].depth }
+}
+
+spec fn balance_at(open: [Open], depth: Int) -> Int {
+  open.sum(assembly => if assembly.depth == depth { assembly.balance.units } else { 0 })
+}
+
+// Whether each assembly's Each is the sum of the rows under it, and of its balance if it's open.
+spec fn has_balances(open: [Open], rows: [EachRow]) -> Bool {
+  every at, row in rows {
+    if is_assembly(row) {
+      row.each.units - each_under(row.depth, rows[at + 1..])
+        == if is_open(rows, at) { balance_at(open, row.depth) } else { 0 }
+    }
+  }
+}
+
+spec fn has_all_above(open: [Open], rows: [EachRow], depth: Int) -> Bool {
+  every at, row in rows {
+    if is_assembly(row) and row.depth < depth and is_open(rows, at) {
+      any assembly in open { assembly.depth == row.depth }
+    }
+  }
+}
+
+// Whether the balance is the exact Each of the lines still to come under it, but for the rounding
+// up of its own line and of no more than `count` others.
+spec fn is_near(assembly: Open, rest: [Line], quantity: Int, count: Int) -> Bool {
+  (assembly.balance.units - 1) * quantity
+    < 100 * cents_under(assembly.depth, rest)
+    <= (assembly.balance.units + count) * quantity
+}
+
+// Whether `open` is what `before` becomes when a line is added.
+spec fn is_after(open: [Open], before: [Open], line: Line, each: UnitCost) -> Bool {
+  added: [Open] = if line.kind is :assembly(_, _) {
+    [Open { depth: line.depth, balance: each }]
+  } else {
+    []
+  }
+
+  open.size == before.size + added.size
+    and open[before.size..] == added
+    and every at, assembly in before {
+      assembly.depth < line.depth
+        and open[at].depth == assembly.depth
+        and open[at].balance.units
+          == assembly.balance.units - if assembly.depth + 1 == line.depth { each.units } else { 0 }
+    }
+}
+
+proof fn line_keeps_stack(before: [Open], open: [Open], rows: [EachRow], row: EachRow) {
+  require row.line is some(line)
+    and row.depth == line.depth
+    and is_after(open, before, line, row.each)
+  require is_stack_for(before, rows), row.each >= 0
+  claim is_stack_for(open, rows + [row])
+}
+
+proof fn line_keeps_balances(before: [Open], open: [Open], rows: [EachRow], row: EachRow) {
+  require row.line is some(line)
+    and row.depth == line.depth
+    and is_after(open, before, line, row.each)
+  require is_stack_for(before, rows),
+    has_balances(before, rows),
+    has_all_above(before, rows, row.depth)
+  claim has_balances(open, rows + [row]) and has_all_above(open, rows + [row], 1 << 57)
+
+  adding_a_row(rows, row)
+}
+
+proof fn line_keeps_near(
+  before: [Open],
+  open: [Open],
+  lines: [Line],
+  done: Int,
+  each: UnitCost,
+  quantity: Int,
+) {
+  require 0 <= done < lines.size, quantity > 0, totals.adds_up(lines)
+  require is_after(open, before, lines[done], each), is_rounded_up(each, lines[done].cost, quantity)
+  require every assembly in before { is_near(assembly, lines[done..], quantity, done) }
+  claim every assembly in open { is_near(assembly, lines[done + 1..], quantity, done + 1) }
+}
+
+proof fn balance_stays_small(
+  parent: Open,
+  rest: [Line],
+  each: UnitCost,
+  quantity: Int,
+  count: Int,
+) {
+  require rest.size > 0, rest[0].depth == parent.depth + 1, quantity > 0
+  require is_near(parent, rest, quantity, count), is_rounded_up(each, rest[0].cost, quantity)
+  claim parent.balance.units - each.units >= -count - 1
+}
+
+proof fn rounding_keeps_balances(open: [Open], rows: [EachRow], row: EachRow, depth: Int) {
+  require open.last() is some(last)
+    and last.depth >= depth
+    and row.depth == last.depth + 1
+    and row.each == last.balance
+  require row.line is none,
+    is_stack_for(open, rows),
+    has_balances(open, rows),
+    has_all_above(open, rows, depth)
+  claim has_balances(open[..open.size - 1], rows + [row])
+  claim has_all_above(open[..open.size - 1], rows + [row], depth)
+
+  adding_a_row(rows, row)
+}
+
+// A new row only counts toward an assembly that's still open.
+proof fn adding_a_row(rows: [EachRow], next: EachRow) {
+  claim every at, row in rows {
+    is_open(rows + [next], at) == (is_open(rows, at) and next.depth > row.depth)
+      and each_under(row.depth, (rows + [next])[at + 1..])
+        == each_under(row.depth, rows[at + 1..])
+          + if is_open(rows, at) and next.depth == row.depth + 1 { next.each.units } else { 0 }
+  } by {
+    prove (rows + [next])[at + 1..] == rows[at + 1..] + [next]
+    one_more_under(row.depth, rows[at + 1..], next)
+  }
+}
+
+proof fn one_more_under(depth: Int, rest: [EachRow], next: EachRow) {
+  decreases rest.size
+  claim each_under(depth, rest + [next])
+    == each_under(depth, rest)
+      + if next.depth == depth + 1 and (every row in rest { row.depth > depth }) {
+        next.each.units
+      } else {
+        0
+      }
+
+  if rest.size > 0 {
+    one_more_under(depth, rest[1..], next)
+    prove (rest + [next])[1..] == rest[1..] + [next]
   }
 }

@@ -26,9 +26,18 @@ spec fn is_sum_of_rest(line: Line, rest: [Line]) -> Bool {
 
 // Adds up the lines one level below `depth`, until the next that's no deeper than `depth`.
 spec fn sum_under(depth: Int, rest: [Line], heading: Heading) -> Int {
+  claim result >= 0
+
   next = rest.first() else return 0
   if next.depth <= depth { return 0 }
   amount_at(depth + 1, next, heading) + sum_under(depth, rest[1..], heading)
+}
+
+// The same for the three headings together.
+pub spec fn cents_under(depth: Int, rest: [Line]) -> Int {
+  sum_under(depth, rest, :material)
+    + sum_under(depth, rest, :labor)
+    + sum_under(depth, rest, :overhead)
 }
 
 spec fn amount_at(depth: Int, line: Line, heading: Heading) -> Int {
