@@ -229,6 +229,9 @@ These are **proved** of every estimate:
 - The cost of each is the batch's cost divided by the quantity, and rounded up to four places.
 - The breakdowns and the lists of purchased and stocked parts have these same figures. Each list has
   its parts once, in order of name. In the stock, Left is On hand, less Taken, plus Added.
+- `made_not_used` has each assembly of which more is made than is used, once and in order of name,
+  and nothing else. What's taken and made is exactly its uses plus Left over, and Value is as
+  described above, to the nearest cent.
 - The breakdown begins with the product's cost. In it and in each shared batch, an assembly's line
   is, in Material, Labor, Overhead and Total, the sum of the lines one level under it.
 - A line's Each, as `unit_cost_of` gives it, is its Total divided by the quantity ordered, and

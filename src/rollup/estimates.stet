@@ -5,7 +5,7 @@ import ./catalogs { Catalog, is_catalog_of }
 import ./ceilings { none_costs_more }
 import ./costings { Costing }
 import ./costs { all_cents, Cost }
-import ./leftovers { Leftover, made_not_used }
+import ./leftovers { Leftover, is_leftover_list, made_not_used }
 import ./outlines { Line, lines_for, shared_lines }
 import ./problems { Problem }
 import ./purchases { Purchase }
@@ -83,6 +83,7 @@ spec fn shows(found: Estimate, costing: Costing) -> Bool {
     and found.shared_assemblies == shared_lines(costing, costing.jobs.size)
     and is_shopping_list(found.purchased_parts, costing)
     and is_stock_list(found.stocked_parts, costing)
+    and is_leftover_list(found.made_not_used, costing)
 }
 
 // In hundredths of a cent.
