@@ -229,6 +229,9 @@ These are **proved** of every estimate:
 - The cost of each is the batch's cost divided by the quantity, and rounded up to four places.
 - The breakdowns and the lists of purchased and stocked parts have these same figures. Each list has
   its parts once, in order of name. In the stock, Left is On hand, less Taken, plus Added.
+- `cheaper_to_buy` has each part that would cost less at a higher break, once and in order of name,
+  and nothing else, with the break, cost and saving described above. If any larger quantity at all
+  would cost less than the supplier is paid, its part is there with one that's at least as cheap.
 - `made_not_used` has each assembly of which more is made than is used, once and in order of name,
   and nothing else. What's taken and made is exactly its uses plus Left over, and Value is as
   described above, to the nearest cent.

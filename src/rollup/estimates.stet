@@ -10,7 +10,7 @@ import ./outlines { Line, lines_for, shared_lines }
 import ./problems { Problem }
 import ./purchases { Purchase }
 import ./roundings { EachRow }
-import ./savings { CheaperBuy, cheaper_buys }
+import ./savings { CheaperBuy, cheaper_buys, hides_no_saving, is_savings_list }
 import ./shelves { StockedPart, has_too_much_stock, is_stock_list, stocked_parts }
 import ./totals
 
@@ -83,6 +83,8 @@ spec fn shows(found: Estimate, costing: Costing) -> Bool {
     and found.shared_assemblies == shared_lines(costing, costing.jobs.size)
     and is_shopping_list(found.purchased_parts, costing)
     and is_stock_list(found.stocked_parts, costing)
+    and is_savings_list(found.cheaper_to_buy, costing)
+    and hides_no_saving(found.cheaper_to_buy, costing)
     and is_leftover_list(found.made_not_used, costing)
 }
 

@@ -1,6 +1,7 @@
 // Buys a part at the supplier's price breaks.
 import ./bills { Count, PriceBreak, PriceBreaks, Quantity }
 import ./costs { Money }
+import ./mistakes { breaks_from, has_distinct_breaks }
 
 pub data Purchase { quantity: Count, price_break: PriceBreak, cost: Money }
 
@@ -44,6 +45,31 @@ pub spec fn price_to_pay(prices: [PriceBreak], needed: Int) -> Int {
   earned.price.units
 }
 
+// What exactly a break's `from` costs, in cents, however much that is.
+spec fn cents_at(offer: PriceBreak) -> Int {
+  costs.nearest_cents(offer.from * offer.price.units, 1_000_000)
+}
+
+pub spec fn has_cheaper_break(bought: Purchase, prices: [PriceBreak]) -> Bool {
+  any offer in prices {
+    offer.from > bought.price_break.from and cents_at(offer) < bought.cost.units
+  }
+}
+
+// Whether `best` is exactly the `from` of the higher break that costs least, or the smallest on a
+// tie.
+pub spec fn is_best_break(best: Purchase, bought: Purchase, prices: [PriceBreak]) -> Bool {
+  prices.has(best.price_break)
+    and best.quantity == best.price_break.from
+    and best.quantity > bought.quantity
+    and best.cost.units == cents_at(best.price_break)
+    and every offer in prices {
+      offer.from <= bought.price_break.from
+        or cents_at(offer) > best.cost.units
+        or (cents_at(offer) == best.cost.units and offer.from >= best.quantity)
+    }
+}
+
 const rate_units_per_cent = 10_000
 
 // Buys `needed` units, or the supplier's minimum if that's more. Returns none if the cost is too
@@ -68,8 +94,23 @@ pub fn buy(prices: PriceBreaks, needed: Count) -> Purchase? {
 // Returns the higher break that costs least, or the smallest on a tie, if it costs less than what's
 // `bought`.
 pub fn cheaper_than(bought: Purchase, prices: [PriceBreak]) -> Purchase? {
+  proved require every offer in prices {
+    (offer.from > bought.price_break.from) == (offer.from > bought.quantity)
+  }
+
+  claim (result is not none) == has_cheaper_break(bought, prices)
+  claim if result is some(best) {
+    is_best_break(best, bought, prices) and best.cost < bought.cost
+  }
+
   var best = bought
-  for offer in prices {
+  for done, offer in prices {
+    invariant if has_cheaper_break(bought, prices[..done]) {
+      is_best_break(best, bought, prices[..done]) and best.cost < bought.cost
+    } else {
+      best == bought
+    }
+
     if offer.from <= bought.quantity { continue }
 
     // A cost that's too large to hold is no saving.
@@ -103,4 +144,22 @@ pub fn surplus_value(purchase: Purchase, used: Quantity) -> Money {
   claim result.units == purchase.cost.units - costs.cents_of_quantity(used.units, price)
 
   purchase.cost - (costs.of_quantity(used, purchase.price_break.price) else never)
+}
+
+// Within one break, more never costs less. So only each higher break's `from` has to be tried.
+pub proof fn larger_costs_no_less(
+  bought: Purchase,
+  larger: Purchase,
+  prices: [PriceBreak],
+  needed: Int,
+) {
+  require has_distinct_breaks(prices), is_right_purchase(bought, prices, needed)
+  require larger.quantity > bought.quantity, is_right_purchase(larger, prices, larger.quantity)
+  claim if larger.price_break.from > bought.price_break.from {
+    larger.cost.units >= cents_at(larger.price_break)
+  } else {
+    larger.cost >= bought.cost
+  }
+
+  prove breaks_from(prices, bought.price_break.from) <= 1
 }
