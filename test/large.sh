@@ -120,3 +120,31 @@ awk -v count=200000 'BEGIN {
   print "]}"
 }' > long.json
 expect_quick_total "many lots" 350,000.00
+
+# The top takes half of each of many assemblies. Each is made of two parts that cost 1.00 for one, or
+# 0.50 for two. For three of the top, every assembly has a rounding and half a unit left over.
+awk -v count=100000 'BEGIN {
+  prices = "[{\"from\": 1, \"price\": 1}, {\"from\": 2, \"price\": 0.25}]"
+  print "{\"purchased\": ["
+  for (i = 0; i < 2 * count; i++)
+    printf "%s{\"name\": \"p%d\", \"prices\": %s}\n", i ? "," : "", i, prices
+  print "], \"assemblies\": [{\"name\": \"top\", \"components\": ["
+  for (i = 0; i < count; i++) printf "%s{\"part\": \"a%d\", \"quantity\": 0.5}\n", i ? "," : "", i
+  print "]}"
+  for (i = 0; i < count; i++) {
+    printf ",{\"name\": \"a%d\", \"components\": [{\"part\": \"p%d\", \"quantity\": 0.5},", i, i
+    printf "{\"part\": \"p%d\", \"quantity\": 0.5}]}\n", count + i
+  }
+  print "]}"
+}' > long.json
+timeout 30 "$PROGRAM" --each long.json top 3 > out || { echo "many rows: exit code $?"; exit 1; }
+
+expect_rows() {
+  count=$(grep -c "$2" out) || true
+  [ "$count" = "$1" ] || { echo "expected $1 rows like '$2', but got $count"; exit 1; }
+}
+
+expect_rows 100000 '^    rounding  *-0.0001$'
+expect_rows 1 '^  rounding  *-3.3333$'
+expect_rows 200000 '^p[0-9]*  *2  *0.25  *0.50  *0.50$'
+expect_rows 100000 '^a[0-9]*  *2  *0.5  *0.50$'

@@ -46,3 +46,39 @@ leg: 3.9625
 Item                Needed  Started  Material  Labor  Overhead   Total    Each
 leg                     40       45     46.00  45.00     67.50  158.50  3.9625
 END
+
+# It can also get each rounding, and the figures of the tables of what a quote would hide.
+cat > src/tiles.json <<'END'
+{"purchased": [{"name": "resin", "prices": [{"from": 1, "price": 10}, {"from": 3, "price": 5}]}],
+ "assemblies": [
+   {"name": "tile",
+    "components": [{"part": "mix", "quantity": 0.25}, {"part": "resin", "quantity": 0.25}]},
+   {"name": "mix", "components": [{"part": "resin", "quantity": 0.75}]}]}
+END
+cat > src/main.stet <<'END'
+import shop/rollup { Bill, CheaperBuy, EachRow, Leftover }
+
+const source: [u8] = embed "tiles.json"
+
+fn main() {
+  estimate = rollup.estimate(Bill.from_json(source), "tile", 3)
+  rows: List<EachRow> = estimate.each_column(estimate.breakdown)
+  for row in rows { Console.print("{row.depth} {row.line?.name else "rounding"} {row.each}") }
+
+  buy: CheaperBuy = estimate.cheaper_to_buy[0]
+  Console.print("{buy.name} {buy.purchase.quantity} {buy.purchase.cost} {buy.saving}")
+
+  leftover: Leftover = estimate.made_not_used[0]
+  Console.print("{leftover.name} {leftover.made} {leftover.left_over} {leftover.value}")
+}
+END
+stet run src/main.stet > ../out
+diff - ../out <<'END'
+0 tile 6.6667
+1 mix 3.3334
+2 resin 3.3334
+1 resin 3.3334
+1 rounding -0.0001
+resin 3 15.00 5.00
+mix 1 0.250000 2.50
+END
