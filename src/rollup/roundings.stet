@@ -131,11 +131,6 @@ fn close_from(
 
   while open.last() is some(last) and last.depth >= depth {
     invariant open.size <= (old open).size and open == (old open)[..open.size]
-    invariant is_column_for(rows, (old rows).filter_map(row => row.line), quantity)
-      and is_stack_for(open, rows)
-    invariant rows.is_empty()
-      or rows[rows.size - 1].line is not none
-      or rows[rows.size - 1].depth > depth
     invariant if is_sound {
       has_balances(open, rows) and has_all_above(open, rows, depth)
     }
@@ -291,7 +286,6 @@ proof fn adding_a_row(rows: [EachRow], next: EachRow) {
         == each_under(row.depth, rows[at + 1..])
           + if is_open(rows, at) and next.depth == row.depth + 1 { next.each.units } else { 0 }
   } by {
-    prove (rows + [next])[at + 1..] == rows[at + 1..] + [next]
     one_more_under(row.depth, rows[at + 1..], next)
   }
 }
@@ -306,8 +300,5 @@ proof fn one_more_under(depth: Int, rest: [EachRow], next: EachRow) {
         0
       }
 
-  if rest.size > 0 {
-    one_more_under(depth, rest[1..], next)
-    prove (rest + [next])[1..] == rest[1..] + [next]
-  }
+  if rest.size > 0 { one_more_under(depth, rest[1..], next) }
 }

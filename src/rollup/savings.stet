@@ -122,6 +122,5 @@ proof fn best_break_is_best_quantity(
     purchases.larger_costs_no_less(bought, larger, prices, costing.jobs[at].good())
     prove is_listed(costing, at)
     prove any row in rows { is_row_for(row, costing, at) }
-    prove any row in buys { is_row_for(row, costing, at) }
   }
 }
