@@ -64,7 +64,7 @@ pub fn each_column(estimate: Estimate, lines: [Line]) -> List<EachRow>? {
     invariant is_column_for(rows, lines[..done], quantity) and is_stack_for(open, rows)
     invariant rows.is_empty() or rows[rows.size - 1].line is not none
     invariant if is_sound {
-      has_balances(open, rows) and has_all_above(open, rows, 1 << 57)
+      has_balances(open, rows) and has_all_above(open, rows, past_every_line)
     }
 
     invariant if is_sound {
@@ -75,30 +75,15 @@ pub fn each_column(estimate: Estimate, lines: [Line]) -> List<EachRow>? {
     spec before = open
     each = estimate.unit_cost_of(line)
     if edit open.last() is some(parent) and parent.depth + 1 == line.depth {
-      prove if is_sound { is_near(parent, lines[done..], quantity, done) }
-      prove if is_sound { parent.balance.units - each.units >= -done - 1 } by {
-        balance_stays_small(parent, lines[done..], each, quantity, done)
-      }
-
+      proof balance_stays_small(parent, lines[done..], each, quantity, done)
       parent.balance = try parent.balance.checked_sub(each)
     }
 
     if line.kind is :assembly(_, _) { open.push(Open { depth: line.depth, balance: each }) }
     row = EachRow { depth: line.depth, line, each }
     prove is_after(open, before, line, each)
-    proof line_keeps_stack(before, open, rows, row)
-    prove if is_sound {
-      has_balances(open, rows + [row]) and has_all_above(open, rows + [row], 1 << 57)
-    } by {
-      line_keeps_balances(before, open, rows, row)
-    }
-
-    prove if is_sound {
-      every assembly in open { is_near(assembly, lines[done + 1..], quantity, done + 1) }
-    } by {
-      line_keeps_near(before, open, lines, done, each, quantity)
-    }
-
+    proof line_keeps_balances(before, open, rows, row)
+    proof line_keeps_near(before, open, lines, done, each, quantity)
     rows.push(row)
   }
 
@@ -137,13 +122,7 @@ fn close_from(
 
     if last.balance < 0 {
       row = EachRow { depth: last.depth + 1, line: none, each: last.balance }
-      prove if is_sound {
-        has_balances(open[..open.size - 1], rows + [row])
-          and has_all_above(open[..open.size - 1], rows + [row], depth)
-      } by {
-        rounding_keeps_balances(open, rows, row, depth)
-      }
-
+      proof rounding_keeps_balances(open, rows, row, depth)
       rows.push(row)
     }
 
@@ -163,6 +142,7 @@ spec fn is_stack_for(open: [Open], rows: [EachRow]) -> Bool {
     }
 }
 
+// Whether all the rows after this one are under it.
 spec fn is_open(rows: [EachRow], at: Int) -> Bool {
   require 0 <= at < rows.size
 
@@ -183,6 +163,10 @@ spec fn has_balances(open: [Open], rows: [EachRow]) -> Bool {
   }
 }
 
+// A depth that no line can have.
+const past_every_line = 1 << 57
+
+// Whether `open` has each assembly that's still open, and isn't as deep as `depth`.
 spec fn has_all_above(open: [Open], rows: [EachRow], depth: Int) -> Bool {
   every at, row in rows {
     if is_assembly(row) and row.depth < depth and is_open(rows, at) {
@@ -217,22 +201,15 @@ spec fn is_after(open: [Open], before: [Open], line: Line, each: UnitCost) -> Bo
     }
 }
 
-proof fn line_keeps_stack(before: [Open], open: [Open], rows: [EachRow], row: EachRow) {
+proof fn line_keeps_balances(before: [Open], open: [Open], rows: [EachRow], row: EachRow) {
   require row.line is some(line)
     and row.depth == line.depth
     and is_after(open, before, line, row.each)
   require is_stack_for(before, rows), row.each >= 0
   claim is_stack_for(open, rows + [row])
-}
-
-proof fn line_keeps_balances(before: [Open], open: [Open], rows: [EachRow], row: EachRow) {
-  require row.line is some(line)
-    and row.depth == line.depth
-    and is_after(open, before, line, row.each)
-  require is_stack_for(before, rows),
-    has_balances(before, rows),
-    has_all_above(before, rows, row.depth)
-  claim has_balances(open, rows + [row]) and has_all_above(open, rows + [row], 1 << 57)
+  claim if has_balances(before, rows) and has_all_above(before, rows, row.depth) {
+    has_balances(open, rows + [row]) and has_all_above(open, rows + [row], past_every_line)
+  }
 
   adding_a_row(rows, row)
 }
@@ -245,12 +222,15 @@ proof fn line_keeps_near(
   each: UnitCost,
   quantity: Int,
 ) {
-  require 0 <= done < lines.size, quantity > 0, totals.adds_up(lines)
+  require 0 <= done < lines.size, quantity > 0
   require is_after(open, before, lines[done], each), is_rounded_up(each, lines[done].cost, quantity)
-  require every assembly in before { is_near(assembly, lines[done..], quantity, done) }
-  claim every assembly in open { is_near(assembly, lines[done + 1..], quantity, done + 1) }
+  claim if totals.adds_up(lines)
+      and before.all(other => is_near(other, lines[done..], quantity, done)) {
+    every assembly in open { is_near(assembly, lines[done + 1..], quantity, done + 1) }
+  }
 }
 
+// This is why a rounding always fits, even where the sum of the lines wouldn't.
 proof fn balance_stays_small(
   parent: Open,
   rest: [Line],
@@ -259,8 +239,10 @@ proof fn balance_stays_small(
   count: Int,
 ) {
   require rest.size > 0, rest[0].depth == parent.depth + 1, quantity > 0
-  require is_near(parent, rest, quantity, count), is_rounded_up(each, rest[0].cost, quantity)
-  claim parent.balance.units - each.units >= -count - 1
+  require is_rounded_up(each, rest[0].cost, quantity)
+  claim if is_near(parent, rest, quantity, count) {
+    parent.balance.units - each.units >= -count - 1
+  }
 }
 
 proof fn rounding_keeps_balances(open: [Open], rows: [EachRow], row: EachRow, depth: Int) {
@@ -268,12 +250,11 @@ proof fn rounding_keeps_balances(open: [Open], rows: [EachRow], row: EachRow, de
     and last.depth >= depth
     and row.depth == last.depth + 1
     and row.each == last.balance
-  require row.line is none,
-    is_stack_for(open, rows),
-    has_balances(open, rows),
-    has_all_above(open, rows, depth)
-  claim has_balances(open[..open.size - 1], rows + [row])
-  claim has_all_above(open[..open.size - 1], rows + [row], depth)
+  require row.line is none, is_stack_for(open, rows)
+  claim if has_balances(open, rows) and has_all_above(open, rows, depth) {
+    outer = open[..open.size - 1]
+    has_balances(outer, rows + [row]) and has_all_above(outer, rows + [row], depth)
+  }
 
   adding_a_row(rows, row)
 }
