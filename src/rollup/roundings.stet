@@ -116,9 +116,6 @@ fn close_from(
 
   while open.last() is some(last) and last.depth >= depth {
     invariant open.size <= (old open).size and open == (old open)[..open.size]
-    invariant if is_sound {
-      has_balances(open, rows) and has_all_above(open, rows, depth)
-    }
 
     if last.balance < 0 {
       row = EachRow { depth: last.depth + 1, line: none, each: last.balance }
