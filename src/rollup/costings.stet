@@ -11,7 +11,7 @@ import ./plans { Job, can_be_planned, has_safe_starts, is_right_job, is_right_pl
 import ./problems { Problem }
 
 // A job and a batch for each of the catalog's items, in the same order. Every Costing keeps rules 1
-// to 4 and 8 of NOTES.md, so whatever is read from one is a proved figure.
+// to 4 of NOTES.md, so whatever is read from one is a proved figure.
 pub type Costing {
   pub readonly catalog: Catalog,
   pub readonly quantity: OrderQuantity,
