@@ -1,5 +1,5 @@
 import ./bills { PriceBreak }
-import ./samples { assembly, bench, bill, component, operation, part }
+import ./samples { assembly, bill, component, default_bench, operation, part }
 
 fn refusal(refused: Bill) -> Text {
   _ = resolve(refused) catch problem { return "{problem}" }
@@ -17,13 +17,13 @@ test "a component is linked to its part and its operation" {
   expect items.map(item => item.name) == ["screw", "stool", "leg"]
   expect items[1].inputs
     == [Input { item: 2, quantity: 3, step: 0 }, Input { item: 0, quantity: 6, step: 1 }]
-  expect items[1].steps[1] == Step { operation: operation("fit"), center: bench }
+  expect items[1].steps[1] == Step { operation: operation("fit"), center: default_bench }
 }
 
 test "a name that's defined twice is refused" {
   expect refusal(bill([part("leg", 1)], [assembly("leg", [], [operation("turn")])]))
     == `there's more than one part named "leg"`
-  expect refusal(Bill { work_centers: [bench, bench] })
+  expect refusal(Bill { work_centers: [default_bench, default_bench] })
     == `there's more than one work center named "bench"`
 }
 

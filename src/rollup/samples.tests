@@ -1,27 +1,38 @@
-// Short ways to write the bills that tests use.
+// Short ways to write the bills that tests use, and to get their reports.
 import ./bills {
-  Assembly, Bill, Component, Count, Lot, Minutes, Name, Operation, PriceBreak, PurchasedPart,
-  Quantity, Rate, WorkCenter, Yield,
+  Assembly, Bill, Component, Count, Lot, Minutes, Name, Operation, OrderQuantity, PriceBreak,
+  PurchasedPart, Quantity, Rate, WorkCenter, Yield,
+}
+import ./rollup
+
+// The report for an order, at the bill's own rates.
+pub fn quote(source: Bill, product: Str, quantity: OrderQuantity, with_each: Bool = false) -> Text {
+  rollup.report(rollup.estimate(source, product, quantity), with_each)
+}
+
+// The work center where every `operation` is done. Its rates are for an hour.
+pub fn bench_at(labor: Rate, overhead: Rate) -> WorkCenter {
+  WorkCenter { name: "bench", labor_rate: labor, overhead_rate: overhead }
 }
 
 // A minute here costs 1.00 in labor and 0.50 in overhead.
-pub const bench = WorkCenter { name: "bench", labor_rate: 60, overhead_rate: 30 }
+pub const default_bench = bench_at(labor: 60, overhead: 30)
 
 pub fn bill(
   purchased: List<PurchasedPart>,
   assemblies: List<Assembly>,
   stock: List<Lot> = [],
+  bench: WorkCenter = default_bench,
 ) -> Bill {
   Bill { work_centers: [bench], purchased, assemblies, stock }
 }
 
-pub fn part(name: Name, price: Rate) -> PurchasedPart {
-  PurchasedPart { name, prices: [PriceBreak { from: 1, price }] }
-}
+pub fn part(name: Name, price: Rate) -> PurchasedPart { priced(name, [(1, price)]) }
 
 // Each break is its `from` and its price.
-pub fn priced(name: Name, breaks: [(Count, Rate)]) -> PurchasedPart {
-  PurchasedPart { name, prices: breaks.map(((from, price)) => PriceBreak { from, price }) }
+pub fn priced(name: Name, breaks: [(Count, Rate)], keep_surplus: Bool = false) -> PurchasedPart {
+  prices = breaks.map(((from, price)) => PriceBreak { from, price })
+  PurchasedPart { name, prices, keep_surplus }
 }
 
 pub fn assembly(

@@ -1,20 +1,9 @@
 // Whole reports that the owner gave for the Each column.
-import ./rollup { Bill, Name, OrderQuantity, PriceBreak, PurchasedPart, WorkCenter }
-import ./samples { assembly, bill, component, operation, part }
-
-// The report for an order, at the owner's hourly rates.
-fn quote(source: Bill, product: Str, quantity: OrderQuantity, with_each: Bool) -> Text {
-  bench = WorkCenter { name: "bench", labor_rate: 24, overhead_rate: 12 }
-  found = rollup.estimate(Bill { ..source, work_centers: [bench] }, product, quantity)
-  rollup.report(found, with_each)
-}
+import ./rollup { Name, PurchasedPart }
+import ./samples { assembly, bench_at, bill, component, operation, part, priced, quote }
 
 const signs = bill(
-  [
-    PurchasedPart { name: "plate", prices: [PriceBreak { from: 5, price: 4 }] },
-    PurchasedPart { name: "decal", prices: [PriceBreak { from: 10, price: 0.5 }] },
-    part("screw", 0.25),
-  ],
+  [priced("plate", [(5, 4)]), priced("decal", [(10, 0.5)]), part("screw", 0.25)],
   [
     assembly(
       "sign",
@@ -22,6 +11,7 @@ const signs = bill(
       [operation("fit", setup: 15, run: 5)],
     ),
   ],
+  bench: bench_at(labor: 24, overhead: 12),
 )
 
 test "every line is divided by the quantity ordered, and rounded up" {
@@ -67,7 +57,7 @@ test "there's no column unless it's asked for" {
 }
 
 test "a purchased product has the column too" {
-  label = PurchasedPart { name: "label", prices: [PriceBreak { from: 10, price: 1 }] }
+  label = priced("label", [(10, 1)])
   expect quote(bill([label], []), "label", 3, with_each: true) == """
     Item   Needed  Started  Material  Labor  Overhead  Total    Each
     label       3              10.00   0.00      0.00  10.00  3.3334
@@ -83,7 +73,8 @@ test "a purchased product has the column too" {
 
 test "the column has commas and all four places, even for a line that costs nothing" {
   press = assembly("press", [component("casting")], [operation("fit", run: 600), operation("cure")])
-  expect quote(bill([part("casting", 12_500.5)], [press]), "press", 2, with_each: true) == """
+  source = bill([part("casting", 12_500.5)], [press], bench: bench_at(labor: 24, overhead: 12))
+  expect quote(source, "press", 2, with_each: true) == """
     Item                 Needed  Started   Material   Labor  Overhead      Total         Each
     press                     2        2  25,001.00  480.00    240.00  25,721.00  12,860.5000
       casting                 2           25,001.00    0.00      0.00  25,001.00  12,500.5000
@@ -114,9 +105,7 @@ test "a line that costs anything shows at least 0.0001" {
 }
 
 // Up to ten of it cost 10.00, which doesn't divide by three.
-fn by_tens(name: Name) -> PurchasedPart {
-  PurchasedPart { name, prices: [PriceBreak { from: 10, price: 1 }] }
-}
+fn by_tens(name: Name) -> PurchasedPart { priced(name, [(10, 1)]) }
 
 test "each level ends with its own rounding, the deepest first" {
   kit = assembly("kit", [component("bag"), component("tag"), component("insert")])

@@ -1,12 +1,5 @@
 // Whole reports that the owner gave for orders that use only part of a unit that's made.
-import ./rollup { Bill, OrderQuantity, WorkCenter }
-import ./samples { assembly, bill, component, lot, operation, part, priced }
-
-// The report for an order, at the owner's hourly rates.
-fn quote(source: Bill, product: Str, quantity: OrderQuantity) -> Text {
-  bench = WorkCenter { name: "bench", labor_rate: 24, overhead_rate: 12 }
-  rollup.report(rollup.estimate(Bill { ..source, work_centers: [bench] }, product, quantity))
-}
+import ./samples { assembly, bench_at, bill, component, lot, operation, part, priced, quote }
 
 test "half a mix in stock leaves half of the one that's made, and the report says so" {
   tile = assembly("tile", [component("mix", 0.01)])
@@ -38,7 +31,9 @@ test "what's left over is part of the good units, and comes after the cheaper br
   panel = assembly("panel", [component("mix", 0.25)])
   stir = operation("stir", setup: 10.05, run: 5, yield: 0.8)
   mix = assembly("mix", [component("resin")], [stir])
-  expect quote(bill([priced("resin", [(1, 10), (5, 7)])], [panel, mix]), "panel", 9) == """
+  resin = priced("resin", [(1, 10), (5, 7)])
+  source = bill([resin], [panel, mix], bench: bench_at(labor: 24, overhead: 12))
+  expect quote(source, "panel", 9) == """
     Item                        Needed  Started  Material  Labor  Overhead  Total
     panel                            9        9     40.00  12.02      6.01  58.03
       mix                         2.25        4     40.00  12.02      6.01  58.03

@@ -1,22 +1,12 @@
 // Whole reports that the owner gave for orders that pass through several yields.
-import ./rollup { Assembly, Bill, Operation, OrderQuantity, PriceBreak, PurchasedPart, WorkCenter }
-import ./samples { assembly, component, operation, part }
-
-// The report for an order of the first assembly.
-fn quote(
-  purchased: List<PurchasedPart>,
-  assemblies: List<Assembly>,
-  quantity: OrderQuantity,
-) -> Text {
-  bench = WorkCenter { name: "bench", labor_rate: 30, overhead_rate: 60 }
-  bill = Bill { work_centers: [bench], purchased, assemblies }
-  rollup.report(rollup.estimate(bill, assemblies[0].name, quantity))
-}
+import ./rollup { Operation }
+import ./samples { assembly, bench_at, bill, component, operation, part, priced, quote }
 
 test "one housing through ten yields of 0.999 takes two castings" {
   operations = List.filled_by(10, at => operation("op {10 * (at + 1)}", run: 10, yield: 0.999))
   housing = assembly("housing", [component("casting")], operations)
-  expect quote([part("casting", 5000)], [housing], 1) == """
+  source = bill([part("casting", 5000)], [housing], bench: bench_at(labor: 30, overhead: 60))
+  expect quote(source, "housing", 1) == """
     Item                   Needed  Started   Material   Labor  Overhead      Total
     housing                     1        2  10,000.00  100.00    200.00  10,300.00
       casting                   2           10,000.00    0.00      0.00  10,000.00
@@ -41,15 +31,12 @@ test "one housing through ten yields of 0.999 takes two castings" {
 }
 
 test "components and price breaks follow the whole numbers started" {
-  blank = PurchasedPart {
-    name: "blank",
-    prices: [PriceBreak { from: 1, price: 20 }, PriceBreak { from: 110, price: 18 }],
-  }
-
+  blank = priced("blank", [(1, 20), (110, 18)])
   names = ["saw", "turn", "mill", "drill", "grind", "inspect"]
   operations = names.map(name => operation(name, setup: 30, run: 4, yield: 0.99))
   shaft = assembly("shaft", [component("blank"), component("insert", 2, at: "drill")], operations)
-  expect quote([blank, part("insert", 0.5)], [shaft], 100) == """
+  source = bill([blank, part("insert", 0.5)], [shaft], bench: bench_at(labor: 30, overhead: 60))
+  expect quote(source, "shaft", 100) == """
     Item                      Needed  Started  Material     Labor  Overhead     Total
     shaft                        100      107  2,244.00  1,344.00  2,688.00  6,276.00
       blank                      107           2,140.00      0.00      0.00  2,140.00
@@ -87,7 +74,8 @@ test "nothing extra is started when every yield divides exactly" {
     operation("polish", run: 10, yield: 0.9),
   ]
   lens = assembly("lens", [component("blank")], operations)
-  expect quote([part("blank", 20)], [lens], 72) == """
+  source = bill([part("blank", 20)], [lens], bench: bench_at(labor: 30, overhead: 60))
+  expect quote(source, "lens", 72) == """
     Item                   Needed  Started  Material   Labor  Overhead     Total
     lens                       72      100  2,000.00  980.00  1,960.00  4,940.00
       blank                   100           2,000.00    0.00      0.00  2,000.00
@@ -110,7 +98,8 @@ test "part of a good unit counts between operations" {
     operation("polish", run: 10, yield: 0.8),
   ]
   lens = assembly("lens", [component("blank")], operations)
-  expect quote([part("blank", 20)], [lens], 3) == """
+  source = bill([part("blank", 20)], [lens], bench: bench_at(labor: 30, overhead: 60))
+  expect quote(source, "lens", 3) == """
     Item                   Needed  Started  Material  Labor  Overhead   Total
     lens                        3        5    100.00  45.00     90.00  235.00
       blank                     5             100.00   0.00      0.00  100.00
@@ -133,7 +122,8 @@ test "the smallest loss is still carried back" {
     operation("polish", run: 10, yield: 0.999999),
   ]
   lens = assembly("lens", [component("blank")], operations)
-  expect quote([part("blank", 20)], [lens], 1) == """
+  source = bill([part("blank", 20)], [lens], bench: bench_at(labor: 30, overhead: 60))
+  expect quote(source, "lens", 1) == """
     Item                   Needed  Started  Material  Labor  Overhead   Total
     lens                        1        5    100.00  50.00    100.00  250.00
       blank                     5             100.00   0.00      0.00  100.00
@@ -166,7 +156,9 @@ test "only whole units count between assemblies" {
       operation("harden", run: 6, yield: 0.97),
     ],
   )
-  expect quote([part("blank", 12)], [gearbox, stage, gear], 5) == """
+  source =
+    bill([part("blank", 12)], [gearbox, stage, gear], bench: bench_at(labor: 30, overhead: 60))
+  expect quote(source, "gearbox", 5) == """
     Item                           Needed  Started  Material   Labor  Overhead   Total
     gearbox                             5        6    168.00  216.00    432.00  816.00
       gear (shared)                     6              84.00   75.00    150.00  309.00

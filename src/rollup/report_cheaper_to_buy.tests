@@ -1,10 +1,5 @@
 // Whole reports that the owner gave for orders that miss a cheaper price break.
-import ./rollup { Bill, OrderQuantity, PurchasedPart }
-import ./samples { assembly, bill, component, lot, priced }
-
-fn quote(source: Bill, product: Str, quantity: OrderQuantity) -> Text {
-  rollup.report(rollup.estimate(source, product, quantity))
-}
+import ./samples { assembly, bill, component, lot, priced, quote }
 
 test "one bolt in stock makes an order miss its break, and the report says so" {
   source = bill([priced("bolt", [(1, 0.12), (1500, 0.085)])], [], [lot("bolt", 1, 0.085)])
@@ -28,11 +23,10 @@ test "one bolt in stock makes an order miss its break, and the report says so" {
 }
 
 test "the break that costs least is given, or the smallest on a tie, and only if it saves" {
-  bolt = priced("bolt", [(1, 2), (100, 1.5), (120, 1), (1000, 0.5)])
   purchased = [
     priced("washer", [(1, 1), (200, 0.4), (100, 0.8)]),
     priced("nut", [(1, 1), (100, 0.9)]),
-    PurchasedPart { ..bolt, keep_surplus: true },
+    priced("bolt", [(1, 2), (100, 1.5), (120, 1), (1000, 0.5)], keep_surplus: true),
     priced("clip", [(1, 1), (9_000_000_000_000, 9_000_000)]),
   ]
 

@@ -1,19 +1,14 @@
 // Whole reports, and refusals, that the owner gave for bills with stock.
-import ./rollup { Assembly, Bill, Lot, OrderQuantity, PriceBreak, PurchasedPart, WorkCenter }
-import ./samples { assembly, bill, component, lot, operation, part }
-
-// The report for an order, at the owner's hourly rates.
-fn quote(source: Bill, product: Str, quantity: OrderQuantity) -> Text {
-  bench = WorkCenter { name: "bench", labor_rate: 30, overhead_rate: 60 }
-  rollup.report(rollup.estimate(Bill { ..source, work_centers: [bench] }, product, quantity))
-}
+import ./rollup { Assembly, Bill, Lot }
+import ./samples { assembly, bench_at, bill, component, lot, operation, part, priced, quote }
 
 test "lots that cover a part are used in order, and no minimum is bought" {
-  dowel = PurchasedPart { name: "dowel", prices: [PriceBreak { from: 50, price: 2.5 }] }
+  dowel = priced("dowel", [(50, 2.5)])
   turn = operation("turn", setup: 10, run: 2, yield: 0.9)
   leg = assembly("leg", [component("dowel", 0.5)], [turn])
   stock = [lot("dowel", 10, 2.2), lot("dowel", 30, 1.8), lot("dowel", 5, 1)]
-  expect quote(bill([dowel], [leg], stock), "leg", 40) == """
+  source = bill([dowel], [leg], stock, bench: bench_at(labor: 30, overhead: 60))
+  expect quote(source, "leg", 40) == """
     Item                   Needed  Started  Material  Labor  Overhead   Total
     leg                        40       45     44.50  50.00    100.00  194.50
       dowel                  22.5              44.50   0.00      0.00   44.50
@@ -30,18 +25,15 @@ test "lots that cover a part are used in order, and no minimum is bought" {
 }
 
 test "the price break and the rounding apply to the shortfall" {
-  bolt = PurchasedPart {
-    name: "bolt",
-    prices: [PriceBreak { from: 1, price: 0.12 }, PriceBreak { from: 1500, price: 0.085 }],
-  }
-
+  bolt = priced("bolt", [(1, 0.12), (1500, 0.085)])
   rack = assembly(
     "rack",
     [component("bolt", 160), component("tube", 0.75)],
     [operation("assemble", run: 12)],
   )
   stock = [lot("tube", 2.25, 12), lot("bolt", 400, 0.09)]
-  expect quote(bill([bolt, part("tube", 14.5)], [rack], stock), "rack", 10) == """
+  source = bill([bolt, part("tube", 14.5)], [rack], stock, bench: bench_at(labor: 30, overhead: 60))
+  expect quote(source, "rack", 10) == """
     Item                     Needed  Started  Material  Labor  Overhead   Total
     rack                         10       10    294.00  60.00    120.00  474.00
       bolt                    1,600             180.00   0.00      0.00  180.00
@@ -67,18 +59,15 @@ test "the price break and the rounding apply to the shortfall" {
 
 test "surplus is added to stock only for the parts that keep it" {
   purchased = [
-    PurchasedPart {
-      name: "carton",
-      prices: [PriceBreak { from: 250, price: 1.1 }],
-      keep_surplus: true,
-    },
-    PurchasedPart { name: "label", prices: [PriceBreak { from: 100, price: 0.2 }] },
-    PurchasedPart { ..part("tape", 3.35), keep_surplus: true },
+    priced("carton", [(250, 1.1)], keep_surplus: true),
+    priced("label", [(100, 0.2)]),
+    priced("tape", [(1, 3.35)], keep_surplus: true),
   ]
 
   components = [component("carton"), component("label"), component("tape", 0.1)]
   kit = assembly("kit", components, [operation("pack", run: 2)])
-  expect quote(bill(purchased, [kit], [lot("carton", 2, 1)]), "kit", 5) == """
+  source = bill(purchased, [kit], [lot("carton", 2, 1)], bench: bench_at(labor: 30, overhead: 60))
+  expect quote(source, "kit", 5) == """
     Item                Needed  Started  Material  Labor  Overhead  Total
     kit                      5        5     26.98   5.00     10.00  41.98
       carton                 5               5.30   0.00      0.00   5.30
@@ -111,7 +100,12 @@ fn trolleys(stock: List<Lot>) -> Bill {
     assembly("wheel", [component("tire")], [press]),
   ]
 
-  bill([part("tire", 6), part("tube", 14)], assemblies, stock)
+  bill(
+    [part("tire", 6), part("tube", 14)],
+    assemblies,
+    stock,
+    bench: bench_at(labor: 30, overhead: 60),
+  )
 }
 
 test "a shared assembly's uses share its stock and its new batch together" {
