@@ -54,6 +54,40 @@ test "an unknown field is named, and its line is given once" with scenarios {
   })
 }
 
+test "a misspelled yield is refused, and not taken to be 1" with scenarios {
+  legs = `{"work_centers": [{"name": "bench", "labor_rate": 24, "overhead_rate": 12}],`
+    + ` "assemblies": [{"name": "leg", "components": [], "operations":`
+    + ` [{"name": "turn", "work_center": "bench", "run_minutes": 2, "yeild": 0.5}]}]}`
+  with_tool(() => {
+    outcome = run_command("- leg 10", input: legs)
+    expect outcome.exit_code == 1 and outcome.stdout == "" and outcome.stderr.contains("yeild")
+  })
+}
+
+test "a component is refused if two operations have the name that it's added at" with scenarios {
+  gauges = `{"work_centers": [{"name": "bench", "labor_rate": 24, "overhead_rate": 12}],`
+    + ` "purchased": [{"name": "tag", "prices": [{"from": 1, "price": 1}]}],`
+    + ` "assemblies": [{"name": "gauge",`
+    + ` "components": [{"part": "tag", "quantity": 1, "operation": "check"}],`
+    + ` "operations": [{"name": "check", "work_center": "bench"},`
+    + ` {"name": "check", "work_center": "bench"}]}]}`
+  with_tool(() => {
+    expect run_command("- gauge 2", input: gauges)
+      == refused(`"gauge" adds a component at "check", but has several operations of that name`)
+  })
+}
+
+test "the first quantity that's too large is refused, and 0 is a wrong argument" with scenarios {
+  rods = `{"purchased": [{"name": "rod", "prices": [{"from": 1, "price": 1}]}]}`
+  with_tool(() => {
+    expect run_command("- rod 9223372036855", input: rods)
+      == refused(`the quantity, time or cost of "rod" is too large to work out`)
+
+    outcome = run_command("- rod 0", input: rods)
+    expect outcome.exit_code == 2 and outcome.stdout == "" and outcome.stderr.contains("QUANTITY")
+  })
+}
+
 test "an order that can't be costed is refused" with scenarios {
   with_tool(() => {
     expect run_command("cart.json sled 1") == refused(`there's no part named "sled" in the bill`)

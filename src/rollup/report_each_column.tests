@@ -1,6 +1,6 @@
 // Whole reports that the owner gave for the Each column.
 import ./rollup { Name, PurchasedPart }
-import ./samples { assembly, bench_at, bill, component, operation, part, priced, quote }
+import ./samples { assembly, bench_at, bill, component, lot, operation, part, priced, quote }
 
 const signs = bill(
   [priced("plate", [(5, 4)]), priced("decal", [(10, 0.5)]), part("screw", 0.25)],
@@ -157,6 +157,52 @@ test "a shared batch has its own rounding" {
 
     Cost of 3      20.00
     Cost of each  6.6667
+
+    """
+}
+
+test "the column is only in the breakdown, in a report that has every table" {
+  components = [component("mix", 0.5), component("mix", 0.5), component("board")]
+  panel = assembly("panel", components, [operation("press", run: 5)])
+  stir = operation("stir", setup: 10, run: 5, yield: 0.8)
+  source = bill(
+    [priced("resin", [(1, 10), (4, 7)], keep_surplus: true), by_tens("board")],
+    [panel, assembly("mix", [component("resin", 0.75)], [stir])],
+    [lot("mix", 0.5, 8, 4, 2)],
+    bench: bench_at(labor: 24, overhead: 12),
+  )
+  expect quote(source, "panel", 3, with_each: true) == """
+    Item                           Needed  Started  Material  Labor  Overhead  Total     Each
+    panel                               3        3     44.00  20.00     10.00  74.00  24.6667
+      mix (shared)                    1.5              17.00   7.00      3.50  27.50   9.1667
+      mix (shared)                    1.5              17.00   7.00      3.50  27.50   9.1667
+      board                             3              10.00   0.00      0.00  10.00   3.3334
+      press: 5 min each                 3        3      0.00   6.00      3.00   9.00   3.0000
+      rounding                                                                        -0.0001
+
+    Shared batch, included above:
+    mix                                 3        4     34.00  14.00      7.00  55.00  18.3334
+      from stock                      0.5               4.00   2.00      1.00   7.00   2.3334
+      resin                             3              30.00   0.00      0.00  30.00  10.0000
+      stir: setup, 10 min                               0.00   4.00      2.00   6.00   2.0000
+      stir: 5 min each                  3        4      0.00   8.00      4.00  12.00   4.0000
+
+    Purchased part  Needed  Bought  Break  Price   Cost
+    board                3      10    10+   1.00  10.00
+    resin                3       3     1+  10.00  30.00
+
+    Stock  On hand  Taken  Added  Left  Value taken  Value added
+    mix        0.5    0.5      0     0         7.00         0.00
+    resin        0      0      0     0         0.00         0.00
+
+    Cheaper to buy  Buy  Price   Cost  Saving
+    resin             4   7.00  28.00    2.00
+
+    Made, not used  Made  Left over  Value
+    mix                3        0.5   8.00
+
+    Cost of 3       74.00
+    Cost of each  24.6667
 
     """
 }

@@ -1,5 +1,5 @@
 import ./bills { Assembly, Name }
-import ./samples { assembly, bill, component, operation, part }
+import ./samples { assembly, bench_at, bill, component, operation, part }
 
 test "a report has the breakdown, each shared batch, the purchases and the cost" {
   cart = assembly("cart", [component("axle"), component("hub")], [operation("fit", run: 1.5)])
@@ -157,6 +157,31 @@ test "an operation's name is only quoted for how it begins" {
   rows = report(Estimate.of(bill([], [top]), "top", 1)).lines()
   expect rows[2..6].map(row => row.cut(':').0)
     == ["  fit ", "  from stock", "  rounding", "  \"\u{2800}fit\""]
+}
+
+test "a name that only resembles one of the report's own lines isn't quoted" {
+  operations = [
+    operation("rounding", run: 5),
+    operation("check", run: 1),
+    operation("check", run: 2),
+  ]
+  gauge = assembly("gauge", [component("Rounding")], operations)
+  source = bill([part("Rounding", 2)], [gauge], bench: bench_at(labor: 24, overhead: 12))
+  expect report(Estimate.of(source, "gauge", 2)) == """
+    Item                    Needed  Started  Material  Labor  Overhead  Total
+    gauge                        2        2      4.00   6.40      3.20  13.60
+      Rounding                   2               4.00   0.00      0.00   4.00
+      rounding: 5 min each       2        2      0.00   4.00      2.00   6.00
+      check: 1 min each          2        2      0.00   0.80      0.40   1.20
+      check: 2 min each          2        2      0.00   1.60      0.80   2.40
+
+    Purchased part  Needed  Bought  Break  Price  Cost
+    Rounding             2       2     1+   2.00  4.00
+
+    Cost of 2      13.60
+    Cost of each  6.8000
+
+    """
 }
 
 // The part that a reader takes a row to be about, or none if it looks like one of the report's own
