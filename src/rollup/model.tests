@@ -1,8 +1,10 @@
 // Compares the library with a slow, plain model on random bills. The model works on the bill by
 // name, and calls none of the library's code.
+import ./line_helpers { all_lines, lines_under, sum }
 import ./random_bills { Order, each_bill, with_close_breaks }
+import ./read_back { Row, millionths, printed_tables, read_row }
 import ./rollup {
-  Assembly, Bill, Cost, Estimate, Line, Money, Purchase, PurchasedPart, Quantity, StockedPart,
+  Assembly, Bill, Cost, Line, Money, Purchase, PurchasedPart, Quantity, StockedPart,
 }
 
 const million = 1_000_000
@@ -104,18 +106,6 @@ fn Model.cost(self) -> Cost {
   Cost { material, labor, overhead }
 }
 
-fn all_lines(estimate: Estimate) -> List<Line> {
-  estimate.breakdown + estimate.shared_assemblies.flat_map(lines => lines)
-}
-
-fn sum(lines: [Line]) -> Cost {
-  Cost {
-    material: lines.sum(line => line.cost.material),
-    labor: lines.sum(line => line.cost.labor),
-    overhead: lines.sum(line => line.cost.overhead),
-  }
-}
-
 test "costs and quantities match the model" (seed: u64, quantity: Order) {
   model = Model { bill: each_bill(seed), quantity }
   estimate = rollup.estimate(model.bill, "part 0", quantity)
@@ -183,8 +173,7 @@ test "each assembly's line is the sum of the lines under it" (seed: u64, quantit
 
   lines = all_lines(estimate)
   for at, line in lines {
-    rest = lines[at + 1..]
-    below = rest[..rest.find_where(other => other.depth <= line.depth) else rest.size]
+    below = lines_under(lines, at, other => other.depth)
     if line.kind is :assembly(_, _) {
       expect line.cost == sum(below.filter(other => other.depth == line.depth + 1))
     } else {
@@ -222,32 +211,6 @@ test "each line's unit cost is its total over the quantity ordered" (seed: u64, 
   for line in all_lines(estimate) {
     expect estimate.unit_cost_of(line).units == each_for(line, quantity)
   }
-}
-
-// A printed row's indent, its first cell with each number as #, and all its numbers in millionths.
-data Row { indent: Int, label: Text, numbers: List<Int> }
-
-fn millionths(word: Str) -> Int? {
-  digits = word.trim_suffix("+").replace(",", "")
-  (whole, fraction) = digits.cut('.')
-  "{whole}{(fraction else "").pad_end(6, '0')}".to_int()
-}
-
-// A name in a random bill has two words, and its number is left in the label.
-fn read_row(row: Str) -> Row {
-  cells = row.split_text("  ").map(cell => cell.trim()).filter(cell => not cell.is_empty())
-  var label = List<Text>(), numbers = List<Int>()
-  for at, word in cells[0].words().list() {
-    if at > 1 and millionths(word) is some(number) {
-      label.push("#")
-      numbers.push(number)
-    } else {
-      label.push(word)
-    }
-  }
-
-  numbers.append(cells[1..].filter_map(cell => millionths(cell)))
-  Row { indent: row.size - row.trim_start().size, label: label.join(" "), numbers }
 }
 
 fn row_for(line: Line) -> Row {
@@ -356,26 +319,15 @@ test "asking for Each adds it to every line, and changes nothing else but for th
   expect wide.last()?.words().last() == added[1]  // the Cost of each
 }
 
-// The printed rows of the product's breakdown and of each shared batch, without their headings.
-fn printed_breakdowns(report: Str) -> List<List<Row>> {
-  report.split_text("\n\n")
-    .filter(section => section.starts_with("Item ") or section.starts_with("Shared batch"))
-    .map(section => section.lines()[1..].map(row => read_row(row)))
-}
-
-// A row's figure in the `column`th column from the right. A blank counts as nothing.
-fn Row.amount(self, column: Int) -> Int { @numbers.get(@numbers.size - column) else 0 }
-
 test "as printed, every money column adds up, and a rounding is only what's needed for that" (
   seed: u64,
   quantity: Order,
 ) {
   (with_each, columns) = each((false, 4), (true, 5))
   report = rollup.report(rollup.estimate(each_bill(seed), "part 0", quantity), with_each)
-  for rows in printed_breakdowns(report) {
+  for rows in printed_tables(report, "Item ") + printed_tables(report, "Shared batch") {
     for at, row in rows {
-      rest = rows[at + 1..]
-      below = rest[..rest.find_where(other => other.indent <= row.indent) else rest.size]
+      below = lines_under(rows, at, other => other.indent)
       if below.is_empty() { continue }
 
       under = below.filter(other => other.indent == row.indent + 2)
@@ -390,13 +342,6 @@ test "as printed, every money column adds up, and a rounding is only what's need
       }
     }
   }
-}
-
-// The printed rows of the table with this heading, if there is one.
-fn printed_table(report: Str, heading: Str) -> List<Row> {
-  report.split_text("\n\n")
-    .filter(section => section.starts_with(heading))
-    .flat_map(section => section.lines()[1..].map(row => read_row(row)))
 }
 
 // This looks for no break, but tries each larger purchase, up to 1,000.
@@ -424,7 +369,7 @@ test "the report gives the cheapest larger purchase of each part, if any costs l
   bill = each_bill(seed)
   model = Model { bill: each(bill, with_close_breaks(bill, seed)), quantity }
   report = rollup.report(rollup.estimate(model.bill, "part 0", quantity))
-  expect printed_table(report, "Cheaper to buy")
+  expect printed_tables(report, "Cheaper to buy").join([])
     == model.bill.purchased.filter_map(part => model.cheaper_row(part))
 }
 
@@ -444,6 +389,6 @@ test "the report shows all that's made and not used, and its value" (seed: u64, 
   model = Model { bill: each_bill(seed), quantity }
   estimate = rollup.estimate(model.bill, "part 0", quantity)
   names = List.filled_by(5, number => "part {number}")
-  expect printed_table(rollup.report(estimate), "Made, not used")
+  expect printed_tables(rollup.report(estimate), "Made, not used").join([])
     == names.filter_map(name => model.leftover_row(name, all_lines(estimate)))
 }
