@@ -9,12 +9,10 @@ import ./leftovers { Leftover, is_leftover_list, made_not_used }
 import ./outlines { Line, lines_for, shared_lines }
 import ./problems { Problem }
 import ./purchases { Purchase }
-import ./roundings { EachRow }
 import ./savings { CheaperBuy, cheaper_buys, hides_no_saving, is_savings_list }
 import ./shelves { StockedPart, has_too_much_stock, is_stock_list, stocked_parts }
 import ./totals
-
-pub type UnitCost = Decimal(4)
+import ./unit_costs { EachRow, UnitCost, all_fit, is_rounded_up, per_unit }
 
 pub data Estimate {
   product: Text,
@@ -37,28 +35,16 @@ pub data PartToBuy { name: Text, needed: Quantity, purchase: Purchase }
 pub fn Estimate.unit_cost_of(self, line: Line) -> UnitCost {
   claim is_rounded_up(result, line.cost, @quantity)
 
-  per_unit(line.cost, @quantity) else panic("no line costs more than its estimate's product")
+  unit_costs.of_line(line, @quantity)
 }
 
 // Returns the Each of every line in this estimate's `breakdown`, or in one of its
 // `shared_assemblies`, along with the roundings that make the column add up.
 pub fn Estimate.each_column(self, lines: [Line]) -> List<EachRow> {
-  claim roundings.is_column_for(result, lines, @quantity)
-  claim if totals.adds_up(lines) { roundings.adds_up(result) }
+  claim unit_costs.is_column_for(result, lines, @quantity)
+  claim if totals.adds_up(lines) { unit_costs.adds_up(result) }
 
-  roundings.each_column(self, lines) else panic("an estimate's lines add up")
-}
-
-// Whether `each` is the least price of four places at which `quantity` units cover `cost`.
-pub spec fn is_rounded_up(each: UnitCost, cost: Cost, quantity: Int) -> Bool {
-  (each.units - 1) * quantity < all_cents(cost) * 100 <= each.units * quantity
-}
-
-// Rounds up. Returns none if the result is too large to hold.
-fn per_unit(cost: Cost, quantity: OrderQuantity) -> UnitCost? {
-  claim (result is none) == (all_cents(cost) * 100 > Int.max_value() * quantity)
-
-  UnitCost.units(try cost.total().units.mul_div(100, quantity, :ceiling))
+  unit_costs.each_column(lines, @quantity) else panic("an estimate's lines add up")
 }
 
 // Whether the estimate has the figures of a Costing of this very order.
@@ -123,10 +109,6 @@ pub spec fn has_no_dearer_line(found: Estimate) -> Bool {
 pub spec fn every_each_fits(found: Estimate) -> Bool {
   all_fit(found.breakdown, found.quantity)
     and every lines in found.shared_assemblies { all_fit(lines, found.quantity) }
-}
-
-spec fn all_fit(lines: [Line], quantity: OrderQuantity) -> Bool {
-  every line in lines { per_unit(line.cost, quantity) is not none }
 }
 
 // Whether the order has a quantity, a time or a cost that's too large to hold.

@@ -15,9 +15,9 @@ import ./outlines
 import ./problems
 import ./purchases
 import ./reports
-import ./roundings
 import ./savings
 import ./shelves
+import ./unit_costs
 
 // Returns what it costs to deliver `quantity` good units of `product`, which can be any part in the
 // bill. Each part comes first from the bill's stock, and the rest is made or bought in one batch.
@@ -29,9 +29,9 @@ pub fn estimate(bill: Bill, product: Str, quantity: OrderQuantity) -> Estimate f
   claim if succeeds { estimates.adds_up(result) }
 
   // So is its Each, counting any rounding.
-  claim if succeeds { roundings.adds_up(result.each_column(result.breakdown)) }
+  claim if succeeds { unit_costs.adds_up(result.each_column(result.breakdown)) }
   claim if succeeds {
-    every lines in result.shared_assemblies { roundings.adds_up(result.each_column(lines)) }
+    every lines in result.shared_assemblies { unit_costs.adds_up(result.each_column(lines)) }
   }
 
   // The product's Each is the cost of each.
@@ -95,6 +95,6 @@ pub type Line = outlines.Line
 pub type LineKind = outlines.LineKind
 pub type Cost = costs.Cost
 pub type Money = costs.Money
-pub type UnitCost = estimates.UnitCost
-pub type EachRow = roundings.EachRow
+pub type UnitCost = unit_costs.UnitCost
+pub type EachRow = unit_costs.EachRow
 pub type Problem = problems.Problem

@@ -1,8 +1,37 @@
-// Makes the Each column add up. Every line's Each is rounded up by itself, so those under an
-// assembly can come to more than its own. A last row under it then takes the difference back.
-import ./estimates { Estimate, UnitCost, is_rounded_up }
+// The cost of one unit, and the Each column, which shows what every line adds to it.
+//
+// A line's Each is rounded up by itself, so those under an assembly can come to more than its own.
+// A last row under it then takes the difference back.
+import ./bills { OrderQuantity }
+import ./costs { all_cents, Cost }
 import ./outlines { Line }
 import ./totals { cents_under }
+
+pub type UnitCost = Decimal(4)
+
+// Whether `each` is the least price of four places at which `quantity` units cover `cost`.
+pub spec fn is_rounded_up(each: UnitCost, cost: Cost, quantity: Int) -> Bool {
+  (each.units - 1) * quantity < all_cents(cost) * 100 <= each.units * quantity
+}
+
+// Rounds up. Returns none if the result is too large to hold.
+pub fn per_unit(cost: Cost, quantity: OrderQuantity) -> UnitCost? {
+  claim (result is none) == (all_cents(cost) * 100 > Int.max_value() * quantity)
+
+  UnitCost.units(try cost.total().units.mul_div(100, quantity, :ceiling))
+}
+
+// Whether each of these lines has an Each that can be held.
+pub spec fn all_fit(lines: [Line], quantity: OrderQuantity) -> Bool {
+  every line in lines { per_unit(line.cost, quantity) is not none }
+}
+
+// Returns the Each of a line from an order for `quantity`.
+pub fn of_line(line: Line, quantity: OrderQuantity) -> UnitCost {
+  claim is_rounded_up(result, line.cost, quantity)
+
+  per_unit(line.cost, quantity) else panic("no line costs more than its estimate's product")
+}
 
 // A row with no `line` is a rounding. It ends the rows under the last assembly that's one level up.
 pub data EachRow { depth: Int, line: Line?, each: UnitCost }
@@ -52,8 +81,7 @@ spec fn each_under(depth: Int, rest: [EachRow]) -> Int {
 data Open { depth: Size, balance: UnitCost }
 
 // Returns none if a rounding is too large to hold, which takes lines that don't add up.
-pub fn each_column(estimate: Estimate, lines: [Line]) -> List<EachRow>? {
-  spec quantity = estimate.quantity
+pub fn each_column(lines: [Line], quantity: OrderQuantity) -> List<EachRow>? {
   spec is_sound = totals.adds_up(lines)
 
   claim if result is some(rows) { is_column_for(rows, lines, quantity) }
@@ -73,7 +101,7 @@ pub fn each_column(estimate: Estimate, lines: [Line]) -> List<EachRow>? {
 
     close_from(line.depth, edit open, edit rows, proof_only(quantity))
     spec before = open
-    each = estimate.unit_cost_of(line)
+    each = of_line(line, quantity)
     if edit open.last() is some(parent) and parent.depth + 1 == line.depth {
       proof balance_stays_small(parent, lines[done..], each, quantity, done)
       parent.balance = try parent.balance.checked_sub(each)
