@@ -5,9 +5,9 @@ import ./costs { all_cents, cents, cents_of_work, Cost, Heading, Money, most_cen
 import ./items { Item, Step }
 import ./lots
 import ./plans { Draw, Job, short_by }
+import ./pools { is_fair_share, Pool }
 import ./problems { Problem }
 import ./purchases { Purchase }
-import ./pools { is_fair_share, Pool }
 
 // What a job costs. If any is made, it has `work` for each of the item's steps, and for each input,
 // its share of that part's batch. `cost` is the sum of it all, less the value added to stock.
@@ -72,12 +72,12 @@ pub spec fn is_right_batch(batch: Batch, item: Item, job: Job) -> Bool {
   }
 
   works_right = every at, work in batch.work { is_right_work(work, item.steps[at], job.flow[at]) }
-  adds_up = every heading: Heading {
+  sums_right = every heading: Heading {
     cents(batch.cost, heading)
       == spent(batch, heading) + batch.shares.sum(share => cents(share, heading))
   }
 
-  takes_right and buys_right and keeps_right and works_right and adds_up
+  takes_right and buys_right and keeps_right and works_right and sums_right
 }
 
 // What a step's setup and run come to, in cents, however much that is.

@@ -2,10 +2,10 @@
 import ./bills { Bill, OrderQuantity, Quantity }
 import ./breakdowns { Layout }
 import ./catalogs { Catalog, is_catalog_of }
-import ./ceilings { none_costs_more }
 import ./costings { Costing }
 import ./costs { all_cents, Cost }
 import ./leftovers { Leftover, is_leftover_list, made_not_used }
+import ./line_bounds { none_costs_more }
 import ./outlines { Line, lines_for, shared_lines }
 import ./problems { Problem }
 import ./purchases { Purchase }
@@ -42,7 +42,7 @@ pub fn Estimate.unit_cost_of(self, line: Line) -> UnitCost {
 // `shared_assemblies`, along with the roundings that make the column add up.
 pub fn Estimate.each_column(self, lines: [Line]) -> List<EachRow> {
   claim unit_costs.is_column_for(result, lines, @quantity)
-  claim if totals.adds_up(lines) { unit_costs.adds_up(result) }
+  claim if totals.lines_add_up(lines) { unit_costs.eaches_add_up(result) }
 
   unit_costs.each_column(lines, @quantity) else panic("an estimate's lines add up")
 }
@@ -64,7 +64,7 @@ spec fn shows(found: Estimate, costing: Costing) -> Bool {
   found.product == costing.catalog.items[0].name
     and found.quantity == costing.quantity
     and found.cost == costing.batches[0].cost
-    and found.unit_cost.units == unit_cost_of(costing)
+    and found.unit_cost.units == right_unit_cost(costing)
     and found.breakdown == lines_for(costing, 0, 0)
     and found.shared_assemblies == shared_lines(costing, costing.jobs.size)
     and is_shopping_list(found.purchased_parts, costing)
@@ -74,8 +74,8 @@ spec fn shows(found: Estimate, costing: Costing) -> Bool {
     and is_leftover_list(found.made_not_used, costing)
 }
 
-// In hundredths of a cent.
-spec fn unit_cost_of(costing: Costing) -> Int {
+// The cost of each, in hundredths of a cent, however much that is.
+spec fn right_unit_cost(costing: Costing) -> Int {
   (all_cents(costing.batches[0].cost) * 100).ceil_div(costing.quantity)
 }
 
@@ -92,11 +92,11 @@ spec fn bought_at(costing: Costing, at: Int) -> [PartToBuy] {
 }
 
 // Whether the breakdown begins with the product's whole cost, and it and each shared one add up.
-pub spec fn adds_up(found: Estimate) -> Bool {
+pub spec fn breakdowns_add_up(found: Estimate) -> Bool {
   found.breakdown.size > 0
     and found.breakdown[0].cost == found.cost
-    and totals.adds_up(found.breakdown)
-    and every lines in found.shared_assemblies { totals.adds_up(lines) }
+    and totals.lines_add_up(found.breakdown)
+    and every lines in found.shared_assemblies { totals.lines_add_up(lines) }
 }
 
 // Whether no line, in the breakdown or in a shared one, costs more than the product.
@@ -118,16 +118,12 @@ pub spec fn is_too_large(bill: Bill, product: Str, quantity: Int) -> Bool {
   })
     or any costing: Costing {
       is_for_order(costing, bill, product, quantity)
-        and (unit_cost_of(costing) > Int.max_value() or has_too_much_stock(costing))
+        and (right_unit_cost(costing) > Int.max_value() or has_too_much_stock(costing))
     }
 }
 
 internal fn Estimate.of(bill: Bill, product: Str, quantity: OrderQuantity) -> Estimate
     fails Problem {
-  claim if succeeds {
-    result.unit_cost.units * quantity >= result.cost.total().units * 100
-  }
-
   costing = Costing.of(Catalog.of(bill, product), quantity)
   gather(costing, stocked_parts(costing)) else fail :too_large(product)
 }
@@ -135,17 +131,14 @@ internal fn Estimate.of(bill: Bill, product: Str, quantity: OrderQuantity) -> Es
 // Returns none if the cost of each is too large to hold.
 fn gather(costing: Costing, take stock: List<StockedPart>) -> Estimate? {
   proved require is_stock_list(stock, costing)
-  claim (result is none) == (unit_cost_of(costing) > Int.max_value())
-  claim if result is some(found) { shows(found, costing) and adds_up(found) }
+  claim (result is none) == (right_unit_cost(costing) > Int.max_value())
+  claim if result is some(found) { shows(found, costing) and breakdowns_add_up(found) }
   claim if result is some(found) { has_no_dearer_line(found) and every_each_fits(found) }
-  claim if result is some(found) {
-    found.unit_cost.units * costing.quantity >= found.cost.total().units * 100
-  }
 
   cost = costing.batches[0].cost
   unit_cost = try per_unit(cost, costing.quantity)
   proof totals.every_breakdown_adds_up(costing)
-  proof ceilings.every_line_is_within_product(costing)
+  proof line_bounds.every_line_is_within_product(costing)
   layout = Layout.new(costing)
   Estimate {
     product: costing.catalog.items[0].name,

@@ -26,12 +26,15 @@ pub fn estimate(bill: Bill, product: Str, quantity: OrderQuantity) -> Estimate f
   claim if succeeds { estimates.is_right_estimate(result, bill, product, quantity) }
 
   // In material, labor and overhead, an assembly's line is the sum of the lines under it.
-  claim if succeeds { estimates.adds_up(result) }
+  claim if succeeds { estimates.breakdowns_add_up(result) }
 
   // So is its Each, counting any rounding.
-  claim if succeeds { unit_costs.adds_up(result.each_column(result.breakdown)) }
   claim if succeeds {
-    every lines in result.shared_assemblies { unit_costs.adds_up(result.each_column(lines)) }
+    unit_costs.eaches_add_up(result.each_column(result.breakdown))
+  }
+
+  claim if succeeds {
+    every lines in result.shared_assemblies { unit_costs.eaches_add_up(result.each_column(lines)) }
   }
 
   // The product's Each is the cost of each.

@@ -1,5 +1,5 @@
-// Proves that a breakdown adds up. `adds_up` only looks at the lines, as a reader would, so it
-// doesn't share any mistake in how they're laid out.
+// Proves that a breakdown adds up. `lines_add_up` only looks at the lines, as a reader would, so
+// it doesn't share any mistake in how they're laid out.
 import ./costings { Costing }
 import ./costs { cents, Heading }
 import ./outlines {
@@ -10,7 +10,7 @@ import ./plans { Draw, Job, drawn, drawn_by }
 
 // Whether each assembly's line is, in each column, the sum of the lines one level under it, and no
 // other kind of line has any under it.
-pub spec fn adds_up(lines: [Line]) -> Bool {
+pub spec fn lines_add_up(lines: [Line]) -> Bool {
   every at, line in lines { is_sum_of_rest(line, lines[at + 1..]) }
 }
 
@@ -50,14 +50,14 @@ spec fn sum_at(depth: Int, lines: [Line], heading: Heading) -> Int {
 
 // Whether `lines` is a run of whole breakdowns that each begin at `depth`, and add up.
 spec fn is_section(lines: [Line], depth: Int) -> Bool {
-  adds_up(lines)
+  lines_add_up(lines)
     and (lines.is_empty() or lines[0].depth == depth)
     and every line in lines { line.depth >= depth }
 }
 
 pub proof fn every_breakdown_adds_up(costing: Costing) {
-  claim adds_up(lines_for(costing, 0, 0))
-  claim every lines in shared_lines(costing, costing.jobs.size) { adds_up(lines) }
+  claim lines_add_up(lines_for(costing, 0, 0))
+  claim every lines in shared_lines(costing, costing.jobs.size) { lines_add_up(lines) }
 
   part_adds_up(costing, 0, 0)
   shared_ones_add_up(costing, costing.jobs.size)
@@ -65,7 +65,7 @@ pub proof fn every_breakdown_adds_up(costing: Costing) {
 
 proof fn shared_ones_add_up(costing: Costing, count: Int) {
   require 0 <= count <= costing.jobs.size
-  claim every lines in shared_lines(costing, count) { adds_up(lines) }
+  claim every lines in shared_lines(costing, count) { lines_add_up(lines) }
 
   if count > 0 {
     shared_ones_add_up(costing, count - 1)

@@ -60,7 +60,7 @@ spec fn has_roundings_last(rows: [EachRow]) -> Bool {
 }
 
 // Whether each assembly's Each is the sum of the rows one level under it.
-pub spec fn adds_up(rows: [EachRow]) -> Bool {
+pub spec fn eaches_add_up(rows: [EachRow]) -> Bool {
   every at, row in rows {
     if is_assembly(row) { row.each.units == each_under(row.depth, rows[at + 1..]) }
   }
@@ -82,10 +82,10 @@ data Open { depth: Size, balance: UnitCost }
 
 // Returns none if a rounding is too large to hold, which takes lines that don't add up.
 pub fn each_column(lines: [Line], quantity: OrderQuantity) -> List<EachRow>? {
-  spec is_sound = totals.adds_up(lines)
+  spec is_sound = totals.lines_add_up(lines)
 
   claim if result is some(rows) { is_column_for(rows, lines, quantity) }
-  claim if is_sound { result is some(rows) and adds_up(rows) }
+  claim if is_sound { result is some(rows) and eaches_add_up(rows) }
 
   var rows = List<EachRow>(), open = List<Open>()
   for done, line in lines {
@@ -188,8 +188,8 @@ spec fn has_balances(open: [Open], rows: [EachRow]) -> Bool {
   }
 }
 
-// A depth that no line can have.
-const past_every_line = 1 << 57
+// A line's depth is a Size, so every line is above this.
+const past_every_line = Size.largest() + 1
 
 // Whether `open` has each assembly that's still open, and isn't as deep as `depth`.
 spec fn has_all_above(open: [Open], rows: [EachRow], depth: Int) -> Bool {
@@ -249,7 +249,7 @@ proof fn line_keeps_near(
 ) {
   require 0 <= done < lines.size, quantity > 0
   require is_after(open, before, lines[done], each), is_rounded_up(each, lines[done].cost, quantity)
-  claim if totals.adds_up(lines)
+  claim if totals.lines_add_up(lines)
       and before.all(other => is_near(other, lines[done..], quantity, done)) {
     every assembly in open { is_near(assembly, lines[done + 1..], quantity, done + 1) }
   }
