@@ -4,6 +4,7 @@ import ./bills { Count, Quantity }
 import ./costings { Costing }
 import ./costs { all_cents, Money }
 import ./items { Item }
+import ./listings { are_rows_for, is_listing }
 import ./plans { Job }
 
 // `made` is the good units, and `left_over` of them isn't used. `value` is that part's share of
@@ -15,6 +16,10 @@ spec fn unused(job: Job) -> Int {
   job.taken.units + job.flow[job.flow.size - 1] * 1_000_000 - job.demand.units
 }
 
+spec fn is_listed(item: Item, job: Job, _batch: Batch) -> Bool {
+  item.prices is none and unused(job) != 0
+}
+
 spec fn is_row_for(row: Leftover, item: Item, job: Job, batch: Batch) -> Bool {
   making = all_cents(batch.cost) - all_cents(batch.value_taken)
   row.name == item.name
@@ -23,32 +28,10 @@ spec fn is_row_for(row: Leftover, item: Item, job: Job, batch: Batch) -> Bool {
     and costs.is_nearest_cent(row.value, making * unused(job), 100 * row.made * 1_000_000)
 }
 
-// The positions of the assemblies that have anything unused, among the first `count` parts.
-spec fn listed(costing: Costing, count: Int) -> [Int] {
-  require 0 <= count <= costing.jobs.size
-  claim every at in result { 0 <= at < count }
-
-  if count == 0 { return [] }
-  last = count - 1
-  is_listed = costing.catalog.items[last].prices is none and unused(costing.jobs[last]) != 0
-  listed(costing, last) + if is_listed { [last] } else { [] }
-}
-
-spec fn are_rows_for(rows: [Leftover], costing: Costing, count: Int) -> Bool {
-  require 0 <= count <= costing.jobs.size
-
-  positions = listed(costing, count)
-  rows.size == positions.size and every row, at in positions {
-    is_row_for(rows[row], costing.catalog.items[at], costing.jobs[at], costing.batches[at])
-  }
-}
-
 // Whether `found` has all that's made and not used, once and in order of name, and nothing else.
 pub spec fn is_leftover_list(found: [Leftover], costing: Costing) -> Bool {
   opaque
-  (any rows: List<Leftover> {
-    are_rows_for(rows, costing, costing.jobs.size) and is_permutation(found, rows)
-  }) and every at in 1..found.size { found[at - 1].name <= found[at].name }
+  is_listing(found, costing, is_listed, is_row_for, row => row.name)
 }
 
 pub fn made_not_used(costing: Costing) -> List<Leftover> {
@@ -56,7 +39,7 @@ pub fn made_not_used(costing: Costing) -> List<Leftover> {
 
   var found = List<Leftover>()
   for position, item in costing.catalog.items {
-    invariant are_rows_for(found, costing, position)
+    invariant are_rows_for(found, costing, position, is_listed, is_row_for)
 
     job = costing.jobs[position]
     if item.prices is not none or job.shortfall().units % 1_000_000 == 0 { continue }

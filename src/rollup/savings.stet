@@ -1,57 +1,35 @@
 // Finds the parts that would cost less if more of them were bought. The order is still costed
 // without that.
+import ./batches { Batch }
 import ./costings { Costing }
 import ./costs { Money }
+import ./items { Item }
+import ./listings { are_rows_for, is_listing }
 import ./mistakes { has_distinct_breaks }
+import ./plans { Job }
 import ./purchases { Purchase, has_cheaper_break, is_best_break, is_right_purchase }
 
 // `purchase` is exactly a higher break's `from`. It costs `saving` less than the supplier is paid.
 pub data CheaperBuy { name: Text, purchase: Purchase, saving: Money }
 
-spec fn is_listed(costing: Costing, at: Int) -> Bool {
-  require 0 <= at < costing.jobs.size
-
-  prices = costing.catalog.items[at].prices else return false
-  bought = costing.batches[at].purchase else return false
+spec fn is_listed(item: Item, _job: Job, batch: Batch) -> Bool {
+  prices = item.prices else return false
+  bought = batch.purchase else return false
   has_cheaper_break(bought, prices)
 }
 
-spec fn is_row_for(row: CheaperBuy, costing: Costing, at: Int) -> Bool {
-  require 0 <= at < costing.jobs.size
-
-  prices = costing.catalog.items[at].prices else return false
-  bought = costing.batches[at].purchase else return false
-  row.name == costing.catalog.items[at].name
+spec fn is_row_for(row: CheaperBuy, item: Item, _job: Job, batch: Batch) -> Bool {
+  prices = item.prices else return false
+  bought = batch.purchase else return false
+  row.name == item.name
     and is_best_break(row.purchase, bought, prices)
     and row.saving.units == bought.cost.units - row.purchase.cost.units
-}
-
-// The positions of the parts that are listed, among the first `count`.
-spec fn listed(costing: Costing, count: Int) -> [Int] {
-  require 0 <= count <= costing.jobs.size
-  claim every at in result { 0 <= at < count }
-  claim every at in 0..count {
-    if is_listed(costing, at) { result.has(at) }
-  }
-
-  if count == 0 { return [] }
-  last = count - 1
-  listed(costing, last) + if is_listed(costing, last) { [last] } else { [] }
-}
-
-spec fn are_rows_for(rows: [CheaperBuy], costing: Costing, count: Int) -> Bool {
-  require 0 <= count <= costing.jobs.size
-
-  positions = listed(costing, count)
-  rows.size == positions.size and every row, at in positions { is_row_for(rows[row], costing, at) }
 }
 
 // Whether `buys` has each part with a cheaper break, once and in order of name, and nothing else.
 pub spec fn is_savings_list(buys: [CheaperBuy], costing: Costing) -> Bool {
   opaque
-  (any rows: List<CheaperBuy> {
-    are_rows_for(rows, costing, costing.jobs.size) and is_permutation(buys, rows)
-  }) and every at in 1..buys.size { buys[at - 1].name <= buys[at].name }
+  is_listing(buys, costing, is_listed, is_row_for, buy => buy.name)
 }
 
 // Whether, for any larger quantity at all that would cost less, `buys` has one that's as cheap. A
@@ -83,7 +61,7 @@ pub fn cheaper_buys(costing: Costing) -> List<CheaperBuy> {
 
   var buys = List<CheaperBuy>()
   for position, item in costing.catalog.items {
-    invariant are_rows_for(buys, costing, position)
+    invariant are_rows_for(buys, costing, position, is_listed, is_row_for)
 
     prices = item.prices else continue
     bought = costing.batches[position].purchase else continue
@@ -110,17 +88,19 @@ proof fn best_break_is_best_quantity(
   at: Int,
 ) {
   require 0 <= at < costing.jobs.size
-  require are_rows_for(rows, costing, costing.jobs.size), is_permutation(buys, rows)
+  require are_rows_for(rows, costing, costing.jobs.size, is_listed, is_row_for),
+    is_permutation(buys, rows)
   claim is_mentioned(larger, buys, costing, at)
 
-  prices = costing.catalog.items[at].prices else return
-  bought = costing.batches[at].purchase else return
+  (item, job, batch) = (costing.catalog.items[at], costing.jobs[at], costing.batches[at])
+  prices = item.prices else return
+  bought = batch.purchase else return
   if larger.quantity > bought.quantity
       and larger.cost < bought.cost
       and has_distinct_breaks(prices)
       and is_right_purchase(larger, prices, larger.quantity) {
-    purchases.larger_costs_no_less(bought, larger, prices, costing.jobs[at].good())
-    prove is_listed(costing, at)
-    prove any row in rows { is_row_for(row, costing, at) }
+    purchases.larger_costs_no_less(bought, larger, prices, job.good())
+    prove is_listed(item, job, batch)
+    prove any row in rows { is_row_for(row, item, job, batch) }
   }
 }

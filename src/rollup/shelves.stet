@@ -4,6 +4,7 @@ import ./bills { Quantity }
 import ./costings { Costing }
 import ./costs { Cost, Money }
 import ./items { Item }
+import ./listings { are_rows_for, is_listing }
 import ./lots { held }
 import ./plans { Job, short_by }
 import ./problems { Problem }
@@ -21,7 +22,7 @@ pub data StockedPart {
   value_added: Money,
 }
 
-spec fn is_listed(item: Item, job: Job) -> Bool {
+spec fn is_listed(item: Item, job: Job, _batch: Batch) -> Bool {
   job.demand > 0 and (item.lots.size > 0 or item.keep_surplus)
 }
 
@@ -41,33 +42,11 @@ spec fn is_row_for(part: StockedPart, item: Item, job: Job, batch: Batch) -> Boo
     and part.value_added == batch.value_added
 }
 
-// The positions of the parts that are listed, among the first `count`.
-spec fn listed(costing: Costing, count: Int) -> [Int] {
-  require 0 <= count <= costing.jobs.size
-  claim every at in result { 0 <= at < count }
-
-  if count == 0 { return [] }
-  last = count - 1
-  listed(costing, last)
-    + if is_listed(costing.catalog.items[last], costing.jobs[last]) { [last] } else { [] }
-}
-
-spec fn are_rows_for(parts: [StockedPart], costing: Costing, count: Int) -> Bool {
-  require 0 <= count <= costing.jobs.size
-
-  positions = listed(costing, count)
-  parts.size == positions.size and every row, at in positions {
-    is_row_for(parts[row], costing.catalog.items[at], costing.jobs[at], costing.batches[at])
-  }
-}
-
 // Whether `parts` has each part that's needed and has a lot or keeps its surplus, once and in order
 // of name, and nothing else.
 pub spec fn is_stock_list(parts: [StockedPart], costing: Costing) -> Bool {
   opaque
-  (any rows: List<StockedPart> {
-    are_rows_for(rows, costing, costing.jobs.size) and is_permutation(parts, rows)
-  }) and every at in 1..parts.size { parts[at - 1].name <= parts[at].name }
+  is_listing(parts, costing, is_listed, is_row_for, part => part.name)
 }
 
 spec fn is_too_full(item: Item, job: Job, batch: Batch) -> Bool {
@@ -78,7 +57,8 @@ spec fn is_too_full(item: Item, job: Job, batch: Batch) -> Bool {
 pub spec fn has_too_much_stock(costing: Costing) -> Bool {
   opaque
   any at, item in costing.catalog.items {
-    is_listed(item, costing.jobs[at]) and is_too_full(item, costing.jobs[at], costing.batches[at])
+    (job, batch) = (costing.jobs[at], costing.batches[at])
+    is_listed(item, job, batch) and is_too_full(item, job, batch)
   }
 }
 
@@ -88,7 +68,7 @@ pub fn stocked_parts(costing: Costing) -> List<StockedPart> fails Problem {
 
   var parts = List<StockedPart>()
   for position, item in costing.catalog.items {
-    invariant are_rows_for(parts, costing, position)
+    invariant are_rows_for(parts, costing, position, is_listed, is_row_for)
 
     job = costing.jobs[position]
     if job.demand == 0 or (item.lots.is_empty() and not item.keep_surplus) { continue }
