@@ -1,5 +1,5 @@
 // Costs an order, and gathers the answer.
-import ./bills { Bill, OrderQuantity, Quantity }
+import ./bills { Bill, OrderQuantity }
 import ./breakdowns { Layout }
 import ./catalogs { Catalog, is_catalog_of }
 import ./costings { Costing }
@@ -8,9 +8,9 @@ import ./leftovers { Leftover, is_leftover_list, made_not_used }
 import ./line_bounds { none_costs_more }
 import ./outlines { Line, lines_for, shared_lines }
 import ./problems { Problem }
-import ./purchases { Purchase }
 import ./savings { CheaperBuy, cheaper_buys, hides_no_saving, is_savings_list }
 import ./shelves { StockedPart, has_too_much_stock, is_stock_list, stocked_parts }
+import ./shopping { PartToBuy, is_shopping_list, parts_to_buy }
 import ./totals
 import ./unit_costs { EachRow, UnitCost, all_fit, is_rounded_up, per_unit }
 
@@ -26,9 +26,6 @@ pub data Estimate {
   cheaper_to_buy: List<CheaperBuy> = [],  // in order of name
   made_not_used: List<Leftover> = [],  // in order of name
 }
-
-// `needed` is the part's shortfall: its combined quantity, less what's taken from stock.
-pub data PartToBuy { name: Text, needed: Quantity, purchase: Purchase }
 
 // Returns what one of this estimate's lines adds to the cost of one unit of the product. Every line
 // is rounded up by itself, so those under an assembly can come to a little more than its own.
@@ -79,18 +76,6 @@ spec fn right_unit_cost(costing: Costing) -> Int {
   (all_cents(costing.batches[0].cost) * 100).ceil_div(costing.quantity)
 }
 
-// Whether `parts` has each purchase once, in order of name, and nothing else.
-spec fn is_shopping_list(parts: [PartToBuy], costing: Costing) -> Bool {
-  is_permutation(parts, range_list(0, costing.batches.size).flat_map(at => bought_at(costing, at)))
-    and every at in 1..parts.size { parts[at - 1].name <= parts[at].name }
-}
-
-spec fn bought_at(costing: Costing, at: Int) -> [PartToBuy] {
-  purchase = costing.batches.get(at)?.purchase else return []
-  job = costing.jobs[at]
-  [PartToBuy { name: costing.catalog.items[at].name, needed: job.demand - job.taken, purchase }]
-}
-
 // Whether the breakdown begins with the product's whole cost, and it and each shared one add up.
 pub spec fn breakdowns_add_up(found: Estimate) -> Bool {
   found.breakdown.size > 0
@@ -117,31 +102,34 @@ pub spec fn is_too_large(bill: Bill, product: Str, quantity: Int) -> Bool {
     is_catalog_of(catalog, bill, product) and costings.is_too_large(catalog, quantity)
   })
     or any costing: Costing {
-      is_for_order(costing, bill, product, quantity)
-        and (right_unit_cost(costing) > Int.max_value() or has_too_much_stock(costing))
+      is_for_order(costing, bill, product, quantity) and is_too_large_to_show(costing)
     }
+}
+
+spec fn is_too_large_to_show(costing: Costing) -> Bool {
+  right_unit_cost(costing) > Int.max_value() or has_too_much_stock(costing)
 }
 
 internal fn Estimate.of(bill: Bill, product: Str, quantity: OrderQuantity) -> Estimate
     fails Problem {
-  costing = Costing.of(Catalog.of(bill, product), quantity)
-  gather(costing, stocked_parts(costing)) else fail :too_large(product)
+  gather(Costing.of(Catalog.of(bill, product), quantity))
 }
 
-// Returns none if the cost of each is too large to hold.
-fn gather(costing: Costing, take stock: List<StockedPart>) -> Estimate? {
-  proved require is_stock_list(stock, costing)
-  claim (result is none) == (right_unit_cost(costing) > Int.max_value())
-  claim if result is some(found) { shows(found, costing) and breakdowns_add_up(found) }
-  claim if result is some(found) { has_no_dearer_line(found) and every_each_fits(found) }
+fn gather(costing: Costing) -> Estimate fails Problem {
+  claim if succeeds { shows(result, costing) and breakdowns_add_up(result) }
+  claim if succeeds { has_no_dearer_line(result) and every_each_fits(result) }
+  claim if fails problem { problem is :too_large(_) and is_too_large_to_show(costing) }
 
+  // If the stock and the cost of each are both too large, it's the stocked part that's named.
+  stock = stocked_parts(costing)
+  product = costing.catalog.items[0].name
   cost = costing.batches[0].cost
-  unit_cost = try per_unit(cost, costing.quantity)
+  unit_cost = per_unit(cost, costing.quantity) else fail :too_large(product)
   proof totals.every_breakdown_adds_up(costing)
   proof line_bounds.every_line_is_within_product(costing)
   layout = Layout.new(costing)
   Estimate {
-    product: costing.catalog.items[0].name,
+    product,
     quantity: costing.quantity,
     cost,
     unit_cost,
@@ -152,20 +140,4 @@ fn gather(costing: Costing, take stock: List<StockedPart>) -> Estimate? {
     cheaper_to_buy: cheaper_buys(costing),
     made_not_used: made_not_used(costing),
   }
-}
-
-fn parts_to_buy(costing: Costing) -> List<PartToBuy> {
-  claim is_shopping_list(result, costing)
-
-  var parts = List<PartToBuy>()
-  for position, batch in costing.batches {
-    invariant parts == range_list(0, position).flat_map(at => bought_at(costing, at))
-
-    purchase = batch.purchase else continue
-    name = costing.catalog.items[position].name
-    parts.push(PartToBuy { name, needed: costing.jobs[position].shortfall(), purchase })
-  }
-
-  parts.sort_by(part => part.name[..])
-  parts
 }

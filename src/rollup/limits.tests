@@ -131,6 +131,13 @@ test "a part's lots can add up to the largest quantity, whatever they're worth" 
   expect estimate(with_rods_on_hand(0.775808), "top", 1) fails :too_large("rod")
 }
 
+test "if a part's lots and the cost of each are both too large, it's the part that's named" {
+  most: Quantity = 9_223_372_036_854
+  stock = [lot("box", most, 1), lot("box", most, 1)]
+  expect estimate(crowns(922_338, 1), "crown", 1) fails :too_large("crown")
+  expect estimate(Bill { ..crowns(922_338, 1), stock }, "crown", 1) fails :too_large("box")
+}
+
 fn with_kept_rods(used: Quantity, minimum: Count, price: Rate) -> Bill {
   rod = PurchasedPart {
     name: "rod",

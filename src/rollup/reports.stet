@@ -1,11 +1,12 @@
 // Writes an estimate as plain-text tables.
 import unicode { Align }
 import ./bills { Rate }
-import ./estimates { Estimate, PartToBuy }
+import ./estimates { Estimate }
 import ./leftovers { Leftover }
 import ./outlines { Line }
 import ./savings { CheaperBuy }
 import ./shelves { StockedPart }
+import ./shopping { PartToBuy }
 
 pub fn report(estimate: Estimate, with_each: Bool = false) -> Text {
   sections = [

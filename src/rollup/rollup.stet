@@ -17,6 +17,7 @@ import ./purchases
 import ./reports
 import ./savings
 import ./shelves
+import ./shopping
 import ./unit_costs
 
 // Returns what it costs to deliver `quantity` good units of `product`, which can be any part in the
@@ -89,7 +90,7 @@ pub type Yield = bills.Yield
 
 // What comes out.
 pub type Estimate = estimates.Estimate
-pub type PartToBuy = estimates.PartToBuy
+pub type PartToBuy = shopping.PartToBuy
 pub type Purchase = purchases.Purchase
 pub type StockedPart = shelves.StockedPart
 pub type CheaperBuy = savings.CheaperBuy
