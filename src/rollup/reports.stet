@@ -46,7 +46,7 @@ fn breakdown_rows(estimate: Estimate, lines: [Line], with_each: Bool) -> List<Li
       none => ["  ".repeat(row.depth) + "rounding", "", "", "", "", "", ""]
     }
 
-    cells + [row.each.text().with_commas()]
+    cells + [money(row.each)]
   })
 }
 
@@ -68,87 +68,66 @@ fn line_cells(line: Line) -> List<Text> {
   }
 
   amounts = [cost.material, cost.labor, cost.overhead, cost.total()]
-  ["  ".repeat(depth) + shown + note, needed, started]
-    + amounts.map(amount => amount.text().with_commas())
+  ["  ".repeat(depth) + shown + note, needed, started] + amounts.map(amount => money(amount))
 }
 
 fn purchase_table(parts: [PartToBuy]) -> Text {
-  if parts.is_empty() { return "" }
-
-  var rows: List<List<Text>> = [["Purchased part", "Needed", "Bought", "Break", "Price", "Cost"]]
-  for part in parts {
-    purchase = part.purchase
-    rows.push([
-      part_label(part.name),
-      number(part.needed),
-      purchase.quantity.with_commas(),
-      "{purchase.price_break.from.with_commas()}+",
-      price(purchase.price_break.price),
-      purchase.cost.text().with_commas(),
-    ])
-  }
-
-  aligned(rows)
+  table_of(parts, ["Purchased part", "Needed", "Bought", "Break", "Price", "Cost"], part => [
+    part_label(part.name),
+    number(part.needed),
+    part.purchase.quantity.with_commas(),
+    "{part.purchase.price_break.from.with_commas()}+",
+    price(part.purchase.price_break.price),
+    money(part.purchase.cost),
+  ])
 }
 
 fn stock_table(parts: [StockedPart]) -> Text {
-  if parts.is_empty() { return "" }
-
-  var rows: List<List<Text>> = [
-    ["Stock", "On hand", "Taken", "Added", "Left", "Value taken", "Value added"],
-  ]
-  for part in parts {
-    rows.push([
-      part_label(part.name),
-      number(part.on_hand),
-      number(part.taken),
-      number(part.added),
-      number(part.left),
-      part.value_taken.total().text().with_commas(),
-      part.value_added.text().with_commas(),
-    ])
-  }
-
-  aligned(rows)
+  headings = ["Stock", "On hand", "Taken", "Added", "Left", "Value taken", "Value added"]
+  table_of(parts, headings, part => [
+    part_label(part.name),
+    number(part.on_hand),
+    number(part.taken),
+    number(part.added),
+    number(part.left),
+    money(part.value_taken.total()),
+    money(part.value_added),
+  ])
 }
 
 fn savings_table(buys: [CheaperBuy]) -> Text {
-  if buys.is_empty() { return "" }
-
-  var rows: List<List<Text>> = [["Cheaper to buy", "Buy", "Price", "Cost", "Saving"]]
-  for buy in buys {
-    rows.push([
-      part_label(buy.name),
-      buy.purchase.quantity.with_commas(),
-      price(buy.purchase.price_break.price),
-      buy.purchase.cost.text().with_commas(),
-      buy.saving.text().with_commas(),
-    ])
-  }
-
-  aligned(rows)
+  table_of(buys, ["Cheaper to buy", "Buy", "Price", "Cost", "Saving"], buy => [
+    part_label(buy.name),
+    buy.purchase.quantity.with_commas(),
+    price(buy.purchase.price_break.price),
+    money(buy.purchase.cost),
+    money(buy.saving),
+  ])
 }
 
 fn leftover_table(leftovers: [Leftover]) -> Text {
-  if leftovers.is_empty() { return "" }
+  table_of(leftovers, ["Made, not used", "Made", "Left over", "Value"], leftover => [
+    part_label(leftover.name),
+    leftover.made.with_commas(),
+    number(leftover.left_over),
+    money(leftover.value),
+  ])
+}
 
-  var rows: List<List<Text>> = [["Made, not used", "Made", "Left over", "Value"]]
-  for leftover in leftovers {
-    rows.push([
-      part_label(leftover.name),
-      leftover.made.with_commas(),
-      number(leftover.left_over),
-      leftover.value.text().with_commas(),
-    ])
-  }
+// A table with a row for each part, or nothing if there are no parts.
+fn table_of<Part>(parts: [Part], headings: [Str], cells: fn(Part) -> List<Text>) -> Text {
+  if parts.is_empty() { return "" }
+
+  var rows: List<List<Text>> = [headings.map(heading => Text(heading))]
+  for part in parts { rows.push(cells(part)) }
 
   aligned(rows)
 }
 
 fn summary(estimate: Estimate) -> Text {
   aligned([
-    ["Cost of {estimate.quantity.with_commas()}", estimate.cost.total().text().with_commas()],
-    ["Cost of each", estimate.unit_cost.text().with_commas()],
+    ["Cost of {estimate.quantity.with_commas()}", money(estimate.cost.total())],
+    ["Cost of each", money(estimate.unit_cost)],
   ])
 }
 
@@ -185,6 +164,9 @@ fn is_visible(c: Char) -> Bool {
 }
 
 fn number<D: Decimal>(value: D) -> Text { value.text().without_trailing_zeros().with_commas() }
+
+// Shows all of its places.
+fn money<D: Decimal>(amount: D) -> Text { amount.text().with_commas() }
 
 // Shows the cents, and any fraction of a cent.
 fn price(rate: Rate) -> Text {
