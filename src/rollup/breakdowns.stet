@@ -11,6 +11,10 @@ import ./outlines {
 }
 import ./plans { Draw }
 
+// The name of the line for what an assembly takes from stock. The report puts a part of this name
+// in quotes, so that it can't be taken for that line.
+pub const from_stock_name = "from stock"
+
 // `use_counts` says how many times each part is listed by an assembly that's made.
 pub type Layout { pub readonly costing: read Costing, use_counts: List<Int> }
   claim @use_counts.size == @costing.jobs.size
@@ -130,7 +134,7 @@ fn Layout.stock(self, position: Size, depth: Size) -> List<Pending> {
   taken = @costing.jobs[position].taken
   if taken == 0 or @costing.catalog.items[position].prices is not none { return [] }
   cost = @costing.batches[position].value_taken
-  [:line(Line { depth: depth + 1, name: "from stock", kind: :from_stock(taken), cost })]
+  [:line(Line { depth: depth + 1, name: from_stock_name, kind: :from_stock(taken), cost })]
 }
 
 // Returns the components of an assembly whose own line is at `depth`.

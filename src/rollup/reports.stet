@@ -1,12 +1,20 @@
 // Writes an estimate as plain-text tables.
 import unicode { Align }
 import ./bills { Rate }
+import ./breakdowns { from_stock_name }
 import ./estimates { Estimate }
 import ./leftovers { Leftover }
 import ./outlines { Line }
 import ./savings { CheaperBuy }
 import ./shelves { StockedPart }
 import ./shopping { PartToBuy }
+
+const breakdown_headings: List<Text> = [
+  "Item", "Needed", "Started", "Material", "Labor", "Overhead", "Total",
+]
+
+// A part of this name is put in quotes, so that it can't be taken for a rounding.
+const rounding_name = "rounding"
 
 pub fn report(estimate: Estimate, with_each: Bool = false) -> Text {
   sections = [
@@ -22,9 +30,7 @@ pub fn report(estimate: Estimate, with_each: Bool = false) -> Text {
 
 // The shared assemblies go in the same table as the product, so that their columns line up.
 fn breakdown_table(estimate: Estimate, with_each: Bool) -> Text {
-  var rows: List<List<Text>> = [
-    ["Item", "Needed", "Started", "Material", "Labor", "Overhead", "Total"],
-  ]
+  var rows: List<List<Text>> = [breakdown_headings]
   if with_each { rows[0].push("Each") }
 
   rows.append(breakdown_rows(estimate, estimate.breakdown, with_each))
@@ -41,35 +47,35 @@ fn breakdown_rows(estimate: Estimate, lines: [Line], with_each: Bool) -> List<Li
   if not with_each { return lines.map(line => line_cells(line)) }
 
   estimate.each_column(lines).map(row => {
-    cells: List<Text> = match row.line {
-      some(line) => line_cells(line)
-      none => ["  ".repeat(row.depth) + "rounding", "", "", "", "", "", ""]
-    }
-
+    cells = if row.line is some(line) { line_cells(line) } else { rounding_cells(row.depth) }
     cells + [money(row.each)]
   })
 }
 
 fn line_cells(line: Line) -> List<Text> {
   Line { depth, name, kind, cost } = line
-  (note, needed, started): (Text, Text, Text) = match kind {
-    :assembly(needed, started) => ("", number(needed), started.with_commas())
-    :shared_assembly(needed) => (" (shared)", number(needed), "")
-    :purchased(needed) | :from_stock(needed) => ("", number(needed), "")
-    :setup(minutes) => (": setup, {number(minutes)} min", "", "")
+  (item, needed, started): (Text, Text, Text) = match kind {
+    :assembly(needed, started) => (part_label(name), number(needed), started.with_commas())
+    :shared_assembly(needed) => (part_label(name) + " (shared)", number(needed), "")
+    :purchased(needed) => (part_label(name), number(needed), "")
+    :from_stock(taken) => (label(name), number(taken), "")
+    :setup(minutes) => (label(name) + ": setup, {number(minutes)} min", "", "")
     :run(minutes, started, good) =>
-      (": {number(minutes)} min each", good.with_commas(), started.with_commas())
-  }
-
-  shown = if kind is :from_stock(_) | :setup(_) | :run(_, _, _) {
-    label(name)
-  } else {
-    part_label(name)
+      (label(name) + ": {number(minutes)} min each", good.with_commas(), started.with_commas())
   }
 
   amounts = [cost.material, cost.labor, cost.overhead, cost.total()]
-  ["  ".repeat(depth) + shown + note, needed, started] + amounts.map(amount => money(amount))
+  [indented(item, depth), needed, started] + amounts.map(amount => money(amount))
 }
+
+// A rounding has no figure but its Each.
+fn rounding_cells(depth: Int) -> List<Text> {
+  var cells: List<Text> = [indented(rounding_name, depth)]
+  cells.grow_to(breakdown_headings.size, "")
+  cells
+}
+
+fn indented(item: Str, depth: Int) -> Text { "  ".repeat(depth) + item }
 
 fn purchase_table(parts: [PartToBuy]) -> Text {
   table_of(parts, ["Purchased part", "Needed", "Bought", "Break", "Price", "Cost"], part => [
@@ -151,7 +157,8 @@ fn label(name: Str) -> Text {
 // A part's name is also put in quotes if it would look like another's, or like one of the report's
 // own lines.
 fn part_label(name: Str) -> Text {
-  if name.ends_with(" ") or name is "from stock" | "rounding" { "\"{name}\"" } else { label(name) }
+  is_misleading = name.ends_with(" ") or name == from_stock_name or name == rounding_name
+  if is_misleading { "\"{name}\"" } else { label(name) }
 }
 
 const blank_braille: Char = '\u{2800}'
