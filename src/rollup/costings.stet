@@ -1,14 +1,15 @@
 // Runs both passes for an order, and keeps their figures together.
-import ./batches {
-  Batch, is_all_charged, is_right_batch, is_too_much_work, pays_fair_shares, roll_up, spent,
-}
+import ./batches { Batch, is_right_batch, spent }
 import ./bills { OrderQuantity }
 import ./catalogs { Catalog }
 import ./costs { all_cents, cents, Heading }
+import ./forward_pass { roll_up }
 import ./items { Item }
 import ./lots
+import ./outlays { is_too_much_work }
 import ./plans { Job, can_be_planned, has_safe_starts, is_right_job, is_right_plan }
 import ./problems { Problem }
+import ./shares { is_all_charged, pays_fair_shares }
 
 // A job and a batch for each of the catalog's items, in the same order. Every Costing keeps rules 1
 // to 4 of NOTES.md, so whatever is read from one is a proved figure.

@@ -23,6 +23,11 @@ pub fn Job.good(self) -> Count { @flow[@flow.size - 1] }
 // What has to be made or bought, in millionths.
 pub spec fn short_by(job: Job) -> Int { job.demand.units - job.taken.units }
 
+// With no shortfall, there isn't even a setup.
+pub spec fn steps_done(item: Item, job: Job) -> Int {
+  if short_by(job) > 0 { item.steps.size } else { 0 }
+}
+
 // How much of an item these draws take, in millionths.
 pub spec fn drawn(draws: [Draw], item: Int) -> Int {
   draws.sum(draw => if draw.item == item { draw.quantity.units } else { 0 })
