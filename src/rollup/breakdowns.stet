@@ -76,7 +76,7 @@ pub fn Layout.shared_assemblies(self) -> List<List<Line>> {
 
   var found = List<List<Line>>()
   for position, item in @costing.catalog.items {
-    if item.prices is none and @use_counts[position] > 1 { found.push(@breakdown(position)) }
+    if item.is_assembly() and @use_counts[position] > 1 { found.push(@breakdown(position)) }
   }
 
   found
@@ -116,7 +116,7 @@ fn Layout.part_line(self, position: Size, depth: Size) -> Line {
 
   item = @costing.catalog.items[position]
   job = @costing.jobs[position]
-  kind: LineKind = if item.prices is none {
+  kind: LineKind = if item.is_assembly() {
     :assembly(job.demand, job.started())
   } else {
     :purchased(job.demand)
@@ -132,7 +132,7 @@ fn Layout.stock(self, position: Size, depth: Size) -> List<Pending> {
   claim all_lines_of(result, @costing) == stock_lines(@costing, position, depth)
 
   taken = @costing.jobs[position].taken
-  if taken == 0 or @costing.catalog.items[position].prices is not none { return [] }
+  if taken == 0 or not @costing.catalog.items[position].is_assembly() { return [] }
   cost = @costing.batches[position].value_taken
   [:line(Line { depth: depth + 1, name: from_stock_name, kind: :from_stock(taken), cost })]
 }
@@ -154,7 +154,7 @@ fn Layout.components(self, position: Size, depth: Size) -> List<Pending> {
     if @use_counts[draw.item] == 1 {
       components.push(:part(draw.item, depth + 1))
     } else {
-      kind: LineKind = if used.prices is none {
+      kind: LineKind = if used.is_assembly() {
         :shared_assembly(draw.quantity)
       } else {
         :purchased(draw.quantity)

@@ -27,6 +27,11 @@ pub data Step { operation: Operation, center: WorkCenter }
 // with no operations, step 0 stands for the finished units.
 pub data Input { item: Size, quantity: Quantity, step: Size } where quantity > 0
 
+pub fn Item.is_assembly(self) -> Bool { @prices is none }
+
+// The same question, for claims to ask without relying on the code's answer.
+pub spec fn is_assembly(item: Item) -> Bool { item.prices is none }
+
 pub fn Item.yields(self) -> List<Yield> { @steps.map(step => step.operation.yield) }
 
 // Whether `item` is one of the bill's parts, with nothing added, dropped or changed. `names` says
@@ -65,7 +70,7 @@ pub spec fn is_assembly_item(item: Item, assembly: Assembly, bill: Bill, names: 
   }
 
   item.name == name
-    and item.prices is none
+    and is_assembly(item)
     and not item.keep_surplus
     and has_its_operations
     and has_its_components

@@ -3,7 +3,7 @@ import ./batches { Batch }
 import ./bills { Count, Quantity }
 import ./costings { Costing }
 import ./costs { all_cents, Money }
-import ./items { Item }
+import ./items { Item, is_assembly }
 import ./listings { are_rows_for, is_listing }
 import ./plans { Job }
 
@@ -17,7 +17,7 @@ spec fn unused(job: Job) -> Int {
 }
 
 spec fn is_listed(item: Item, job: Job, _batch: Batch) -> Bool {
-  item.prices is none and unused(job) != 0
+  is_assembly(item) and unused(job) != 0
 }
 
 spec fn is_row_for(row: Leftover, item: Item, job: Job, batch: Batch) -> Bool {
@@ -42,7 +42,7 @@ pub fn made_not_used(costing: Costing) -> List<Leftover> {
     invariant are_rows_for(found, costing, position, is_listed, is_row_for)
 
     job = costing.jobs[position]
-    if item.prices is not none or job.shortfall().units % 1_000_000 == 0 { continue }
+    if not item.is_assembly() or job.shortfall().units % 1_000_000 == 0 { continue }
     found.push(leftover(item, job, costing.batches[position]))
   }
 

@@ -3,6 +3,7 @@
 import ./bills { Count, Minutes, Operation, Quantity }
 import ./costings { Costing }
 import ./costs { Cost }
+import ./items { is_assembly }
 import ./plans { Draw, Job }
 
 // `name` is a part's or an operation's, or "from stock". An assembly's `cost` is the sum of the
@@ -36,7 +37,7 @@ pub spec fn own_line(costing: Costing, position: Int, depth: Int) -> Line {
 
   item = costing.catalog.items[position]
   job = costing.jobs[position]
-  kind: LineKind = if item.prices is none {
+  kind: LineKind = if is_assembly(item) {
     :assembly(job.demand, job.flow[0])
   } else {
     :purchased(job.demand)
@@ -50,7 +51,7 @@ pub spec fn stock_lines(costing: Costing, position: Int, depth: Int) -> [Line] {
   require 0 <= depth <= position < costing.jobs.size
 
   taken = costing.jobs[position].taken
-  if taken == 0 or costing.catalog.items[position].prices is not none { return [] }
+  if taken == 0 or not is_assembly(costing.catalog.items[position]) { return [] }
   cost = costing.batches[position].value_taken
   [Line { depth: depth + 1, name: "from stock", kind: :from_stock(taken), cost }]
 }
@@ -76,7 +77,7 @@ pub spec fn share_line(costing: Costing, position: Int, depth: Int, at: Int) -> 
 
   draw = costing.jobs[position].draws[at]
   used = costing.catalog.items[draw.item]
-  kind: LineKind = if used.prices is none {
+  kind: LineKind = if is_assembly(used) {
     :shared_assembly(draw.quantity)
   } else {
     :purchased(draw.quantity)
@@ -122,6 +123,6 @@ pub spec fn shared_lines(costing: Costing, count: Int) -> [[Line]] {
 
   if count == 0 { return [] }
   last = count - 1
-  is_shared = costing.catalog.items[last].prices is none and use_count(costing.jobs, last) > 1
+  is_shared = is_assembly(costing.catalog.items[last]) and use_count(costing.jobs, last) > 1
   shared_lines(costing, last) + if is_shared { [lines_for(costing, last, 0)] } else { [] }
 }

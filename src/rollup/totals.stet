@@ -2,6 +2,7 @@
 // it doesn't share any mistake in how they're laid out.
 import ./costings { Costing }
 import ./costs { cents, Heading }
+import ./items { is_assembly }
 import ./outlines {
   Line, component_lines, lines_for, operation_lines, own_line, share_line, shared_lines, step_lines,
   stock_lines, use_count, uses_in,
@@ -97,7 +98,7 @@ proof fn part_adds_up(costing: Costing, position: Int, depth: Int) {
 
   // And then so do all three.
   sections_join(stock + components, operations, depth + 1)
-  prove if costing.catalog.items[position].prices is none {
+  prove if is_assembly(costing.catalog.items[position]) {
     every heading: Heading {
       sum_at(depth + 1, stock + components + operations, heading) == cents(batch.cost, heading)
     }
@@ -110,7 +111,7 @@ proof fn part_adds_up(costing: Costing, position: Int, depth: Int) {
 proof fn stock_adds_up(costing: Costing, position: Int, depth: Int) {
   require 0 <= depth <= position < costing.jobs.size
   claim is_section(stock_lines(costing, position, depth), depth + 1)
-  claim if costing.catalog.items[position].prices is none {
+  claim if is_assembly(costing.catalog.items[position]) {
     every heading: Heading {
       sum_at(depth + 1, stock_lines(costing, position, depth), heading)
         == cents(costing.batches[position].value_taken, heading)

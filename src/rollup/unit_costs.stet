@@ -62,11 +62,11 @@ spec fn has_roundings_last(rows: [EachRow]) -> Bool {
 // Whether each assembly's Each is the sum of the rows one level under it.
 pub spec fn eaches_add_up(rows: [EachRow]) -> Bool {
   every at, row in rows {
-    if is_assembly(row) { row.each.units == each_under(row.depth, rows[at + 1..]) }
+    if is_assembly_row(row) { row.each.units == each_under(row.depth, rows[at + 1..]) }
   }
 }
 
-spec fn is_assembly(row: EachRow) -> Bool {
+spec fn is_assembly_row(row: EachRow) -> Bool {
   row.line is some(line) and line.kind is :assembly(_, _)
 }
 
@@ -181,7 +181,7 @@ spec fn balance_at(open: [Open], depth: Int) -> Int {
 // Whether each assembly's Each is the sum of the rows under it, and of its balance if it's open.
 spec fn has_balances(open: [Open], rows: [EachRow]) -> Bool {
   every at, row in rows {
-    if is_assembly(row) {
+    if is_assembly_row(row) {
       row.each.units - each_under(row.depth, rows[at + 1..])
         == if is_open(rows, at) { balance_at(open, row.depth) } else { 0 }
     }
@@ -194,7 +194,7 @@ const past_every_line = Size.largest() + 1
 // Whether `open` has each assembly that's still open, and isn't as deep as `depth`.
 spec fn has_all_above(open: [Open], rows: [EachRow], depth: Int) -> Bool {
   every at, row in rows {
-    if is_assembly(row) and row.depth < depth and is_open(rows, at) {
+    if is_assembly_row(row) and row.depth < depth and is_open(rows, at) {
       any assembly in open { assembly.depth == row.depth }
     }
   }
