@@ -1,5 +1,5 @@
 // Works out what one job costs, given its shares of its components.
-import ./bills { Count, Minutes }
+import ./bills { Count, Minutes, whole_unit }
 import ./costs { all_cents, cents, Cost, Heading, Money, most_cents }
 import ./items { Item, Step }
 import ./lots
@@ -95,7 +95,7 @@ fn cost_step(step: Step, started: Count) -> Work? {
 
 // Whether `job` has a count for each step, and its good units cover its shortfall.
 pub spec fn is_workable(job: Job, item: Item) -> Bool {
-  job.flow.size == item.steps.size + 1 and short_by(job) <= job.flow[item.steps.size] * 1_000_000
+  job.flow.size == item.steps.size + 1 and short_by(job) <= job.flow[item.steps.size] * whole_unit
 }
 
 // Returns none if the cost is too large to hold.

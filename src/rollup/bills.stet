@@ -20,6 +20,18 @@ pub type Minutes = Decimal(6) where it >= 0
 // The fraction of the units started at an operation that come out good.
 pub type Yield = Decimal(6) where 0 < it <= 1, "must be above 0 and at most 1"
 
+// Those types count in millionths, so each of these is what 1 comes to in its type's `units`. The
+// code and the claims both use them, which is why each is proved against its type.
+pub const whole_unit = 1_000_000
+pub const rate_scale = 1_000_000
+pub const whole_minute = 1_000_000
+pub const full_yield = 1_000_000
+
+claim Quantity.units(whole_unit) == 1
+claim Rate.units(rate_scale) == 1
+claim Minutes.units(whole_minute) == 1
+claim Yield.units(full_yield) == 1
+
 pub data Bill {
   work_centers: List<WorkCenter> = [],
   purchased: List<PurchasedPart> = [],

@@ -1,6 +1,6 @@
 // Runs both passes for an order, and keeps their figures together.
 import ./batches { Batch, is_right_batch, spent }
-import ./bills { OrderQuantity }
+import ./bills { OrderQuantity, whole_unit }
 import ./catalogs { Catalog }
 import ./costs { all_cents, cents, Heading }
 import ./forward_pass { roll_up }
@@ -53,7 +53,7 @@ spec fn is_stock_respected(item: Item, job: Job, batch: Batch) -> Bool {
   lots.can_give(item.lots, job.taken.units)
     and (does_nothing or lots.are_used_up(item.lots, job.taken.units))
     and (does_nothing or lots.held(item.lots) < job.demand.units)
-    and job.taken.units + new_units * 1_000_000 >= job.demand.units
+    and job.taken.units + new_units * whole_unit >= job.demand.units
 }
 
 // Whether the right quantities, or the right times and costs, are too large to hold.

@@ -1,5 +1,5 @@
 // Money, kept apart as material, labor and overhead, and what work at a work center costs.
-import ./bills { Minutes, Quantity, Rate, WorkCenter }
+import ./bills { Minutes, Quantity, Rate, WorkCenter, rate_scale, whole_minute, whole_unit }
 
 pub type Money = Decimal(2) where it >= 0
 
@@ -76,17 +76,17 @@ pub spec fn nearest_cents(numerator: Int, denominator: Int) -> Int {
 pub spec fn cents_of_work(time: Int, center: WorkCenter) -> Int {
   claim if time >= 0 { result >= 0 }
 
-  hour = 60 * 1_000_000
-  nearest_cents(time * center.labor_rate.units, hour * 1_000_000)
-    + nearest_cents(time * center.overhead_rate.units, hour * 1_000_000)
+  hour = 60 * whole_minute
+  nearest_cents(time * center.labor_rate.units, hour * rate_scale)
+    + nearest_cents(time * center.overhead_rate.units, hour * rate_scale)
 }
 
 // Whether `cost` is for that many millionths of a minute, at the center's hourly rates.
 pub spec fn is_cost_of_work(cost: Cost, time: Int, center: WorkCenter) -> Bool {
-  hour = 60 * 1_000_000
+  hour = 60 * whole_minute
   cost.material == 0
-    and is_nearest_cent(cost.labor, time * center.labor_rate.units, hour * 1_000_000)
-    and is_nearest_cent(cost.overhead, time * center.overhead_rate.units, hour * 1_000_000)
+    and is_nearest_cent(cost.labor, time * center.labor_rate.units, hour * rate_scale)
+    and is_nearest_cent(cost.overhead, time * center.overhead_rate.units, hour * rate_scale)
 }
 
 // Minutes and rates are both in millionths, so their product is in trillionths.
@@ -107,7 +107,7 @@ pub fn of_work(minutes: Minutes, center: WorkCenter) -> Cost? {
 pub spec fn cents_of_quantity(quantity: Int, rate: Int) -> Int {
   claim if quantity >= 0 and rate >= 0 { result >= 0 }
 
-  nearest_cents(quantity * rate, 1_000_000 * 1_000_000)
+  nearest_cents(quantity * rate, whole_unit * rate_scale)
 }
 
 const quantity_rate_units_per_cent = 10_000_000_000
@@ -118,7 +118,7 @@ pub fn of_quantity(quantity: Quantity, rate: Rate) -> Money? {
 
   claim if result is some(amount) { amount.units == exact } else { exact > most_cents }
   claim if result is some(amount) {
-    is_nearest_cent(amount, quantity.units * rate.units, 1_000_000 * 1_000_000)
+    is_nearest_cent(amount, quantity.units * rate.units, whole_unit * rate_scale)
   }
 
   Money.units(try quantity.units.mul_div(rate.units, quantity_rate_units_per_cent, :half_up))

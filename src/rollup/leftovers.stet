@@ -1,6 +1,6 @@
 // Finds the assemblies whose last unit is only partly used. The order still pays for all of it.
 import ./batches { Batch }
-import ./bills { Count, Quantity }
+import ./bills { Count, Quantity, whole_unit }
 import ./costings { Costing }
 import ./costs { all_cents, Money }
 import ./items { Item, is_assembly }
@@ -13,7 +13,7 @@ pub data Leftover { name: Text, made: Count, left_over: Quantity, value: Money }
 
 // The millionths that are taken from stock or made, beyond all the part's uses.
 spec fn unused(job: Job) -> Int {
-  job.taken.units + job.flow[job.flow.size - 1] * 1_000_000 - job.demand.units
+  job.taken.units + job.flow[job.flow.size - 1] * whole_unit - job.demand.units
 }
 
 spec fn is_listed(item: Item, job: Job, _batch: Batch) -> Bool {
@@ -25,7 +25,7 @@ spec fn is_row_for(row: Leftover, item: Item, job: Job, batch: Batch) -> Bool {
   row.name == item.name
     and row.made == job.flow[job.flow.size - 1]
     and row.left_over.units == unused(job)
-    and costs.is_nearest_cent(row.value, making * unused(job), 100 * row.made * 1_000_000)
+    and costs.is_nearest_cent(row.value, making * unused(job), 100 * row.made * whole_unit)
 }
 
 // Whether `found` has all that's made and not used, once and in order of name, and nothing else.
@@ -42,7 +42,7 @@ pub fn made_not_used(costing: Costing) -> List<Leftover> {
     invariant are_rows_for(found, costing, position, is_listed, is_row_for)
 
     job = costing.jobs[position]
-    if not item.is_assembly() or job.shortfall().units % 1_000_000 == 0 { continue }
+    if not item.is_assembly() or job.shortfall().units % whole_unit == 0 { continue }
     found.push(leftover(item, job, costing.batches[position]))
   }
 
@@ -51,11 +51,11 @@ pub fn made_not_used(costing: Costing) -> List<Leftover> {
 }
 
 fn leftover(item: Item, job: Job, batch: Batch) -> Leftover {
-  proved require 0 < unused(job) < 1_000_000, all_cents(batch.value_taken) <= all_cents(batch.cost)
+  proved require 0 < unused(job) < whole_unit, all_cents(batch.value_taken) <= all_cents(batch.cost)
   claim is_row_for(result, item, job, batch)
 
   // In millionths. Rounding up can take this past the largest Quantity.
-  made = i128(job.good()) * 1_000_000
+  made = i128(job.good()) * whole_unit
   left_over = Quantity.units(Int(made - job.shortfall().units))
   making = batch.cost.total() - batch.value_taken.total()
   cents = (2 * i128(making.units) * left_over.units + made) / (2 * made)

@@ -1,6 +1,6 @@
 // The backward pass: from the order, down through the assemblies, to how many of each part to take
 // from stock, start or buy. A part gets one job for all of its uses.
-import ./bills { Count, OrderQuantity, Quantity, Yield }
+import ./bills { Count, OrderQuantity, Quantity, Yield, whole_unit }
 import ./catalogs { Catalog }
 import ./items { Item }
 import ./lots
@@ -44,7 +44,7 @@ pub spec fn is_right_job(job: Job, item: Item) -> Bool {
   good = job.flow[item.steps.size]
   step_yields = item.steps.map(step => step.operation.yield)
   uses_stock_first = job.taken.units == min(job.demand.units, lots.held(item.lots))
-  covers_shortfall = (good - 1) * 1_000_000 < short_by(job) <= good * 1_000_000
+  covers_shortfall = (good - 1) * whole_unit < short_by(job) <= good * whole_unit
   starts_just_enough = every step in 0..item.steps.size {
     job.flow[step] == yields.to_start(good, step_yields[step..])
   }
@@ -73,7 +73,7 @@ pub spec fn has_safe_starts(job: Job, item: Item) -> Bool {
 
 // How much of an item the order itself asks for, in millionths.
 pub spec fn ordered(item: Int, quantity: Int) -> Int {
-  if item == 0 { quantity * 1_000_000 } else { 0 }
+  if item == 0 { quantity * whole_unit } else { 0 }
 }
 
 // Whether `jobs` has the right job for each item, each for the sum of all that's wanted of it.

@@ -1,5 +1,5 @@
 // Buys a part at the supplier's price breaks.
-import ./bills { Count, PriceBreak, PriceBreaks, Quantity }
+import ./bills { Count, PriceBreak, PriceBreaks, Quantity, rate_scale, whole_unit }
 import ./costs { Money }
 import ./mistakes { breaks_from, has_distinct_breaks }
 
@@ -19,14 +19,14 @@ pub spec fn is_right_purchase(purchase: Purchase, prices: [PriceBreak], needed: 
     and extra_is_forced
     and break_is_earned
     and break_is_highest
-    and costs.is_nearest_cent(cost, quantity * price_break.price.units, 1_000_000)
+    and costs.is_nearest_cent(cost, quantity * price_break.price.units, rate_scale)
 }
 
 // What it costs to get `needed` units, in cents, however much that is.
 pub spec fn cents_to_buy(prices: [PriceBreak], needed: Int) -> Int {
   claim result >= 0
 
-  costs.nearest_cents(units_to_buy(prices, needed) * price_to_pay(prices, needed), 1_000_000)
+  costs.nearest_cents(units_to_buy(prices, needed) * price_to_pay(prices, needed), rate_scale)
 }
 
 spec fn units_to_buy(prices: [PriceBreak], needed: Int) -> Int {
@@ -47,7 +47,7 @@ pub spec fn price_to_pay(prices: [PriceBreak], needed: Int) -> Int {
 
 // What exactly a break's `from` costs, in cents, however much that is.
 spec fn cents_at(offer: PriceBreak) -> Int {
-  costs.nearest_cents(offer.from * offer.price.units, 1_000_000)
+  costs.nearest_cents(offer.from * offer.price.units, rate_scale)
 }
 
 pub spec fn has_cheaper_break(bought: Purchase, prices: [PriceBreak]) -> Bool {
@@ -127,20 +127,20 @@ pub fn cheaper_than(bought: Purchase, prices: [PriceBreak]) -> Purchase? {
 // Returns what's left of a purchase once the order has `used` some, or none if that's too large to
 // hold.
 pub fn surplus_quantity(purchase: Purchase, used: Quantity) -> Quantity? {
-  spec exact = purchase.quantity * 1_000_000 - used.units
+  spec exact = purchase.quantity * whole_unit - used.units
 
   proved require exact >= 0
   claim if result is some(left) { left.units == exact } else { exact > Int.max_value() }
 
-  Quantity.units(try Int.of(i128(purchase.quantity) * 1_000_000 - used.units))
+  Quantity.units(try Int.of(i128(purchase.quantity) * whole_unit - used.units))
 }
 
 // Returns what's left of a purchase's cost, once the order has paid for the part that it `used`.
 pub fn surplus_value(purchase: Purchase, used: Quantity) -> Money {
   spec price = purchase.price_break.price.units
 
-  proved require used.units <= purchase.quantity * 1_000_000
-  proved require costs.is_nearest_cent(purchase.cost, purchase.quantity * price, 1_000_000)
+  proved require used.units <= purchase.quantity * whole_unit
+  proved require costs.is_nearest_cent(purchase.cost, purchase.quantity * price, rate_scale)
   claim result.units == purchase.cost.units - costs.cents_of_quantity(used.units, price)
 
   purchase.cost - (costs.of_quantity(used, purchase.price_break.price) else never)

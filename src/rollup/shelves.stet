@@ -1,6 +1,6 @@
 // Says what an order does to the stock of each part.
 import ./batches { Batch }
-import ./bills { Quantity }
+import ./bills { Quantity, whole_unit }
 import ./costings { Costing }
 import ./costs { Cost, Money }
 import ./items { Item }
@@ -29,7 +29,7 @@ spec fn is_listed(item: Item, job: Job, _batch: Batch) -> Bool {
 // In millionths, however many that is.
 spec fn surplus(item: Item, job: Job, batch: Batch) -> Int {
   purchase = batch.purchase else return 0
-  if item.keep_surplus { purchase.quantity * 1_000_000 - short_by(job) } else { 0 }
+  if item.keep_surplus { purchase.quantity * whole_unit - short_by(job) } else { 0 }
 }
 
 spec fn is_row_for(part: StockedPart, item: Item, job: Job, batch: Batch) -> Bool {

@@ -1,26 +1,23 @@
 // Works backward from the good units that are wanted to the whole units that have to be started.
-import ./bills { Count, Yield }
-
-const full_yield = 1_000_000  // A yield of 1, in a Yield's units.
-const whole_unit = 1_000_000  // A requirement is counted in millionths of a unit.
+import ./bills { Count, Yield, full_yield, whole_unit }
 
 // The millionths of a unit that the first of a run of operations requires, for `good` units to
 // leave the last.
 spec fn requirement(good: Int, yields: [Yield]) -> Int {
   claim if good == 0 { result == 0 }
 
-  first = yields.first() else return good * 1_000_000
-  (requirement(good, yields[1..]) * 1_000_000).ceil_div(first.units)
+  first = yields.first() else return good * whole_unit
+  (requirement(good, yields[1..]) * full_yield).ceil_div(first.units)
 }
 
 // The whole units to start at the first of a run of operations.
 pub spec fn to_start(good: Int, yields: [Yield]) -> Int {
-  requirement(good, yields).ceil_div(1_000_000)
+  requirement(good, yields).ceil_div(whole_unit)
 }
 
 // Whether `started`, multiplied exactly by all of the yields, is at least `good`.
 pub spec fn is_enough(started: Int, yields: [Yield], good: Int) -> Bool {
-  started * product_of_units(yields) >= good * power_of_million(yields.size)
+  started * product_of_units(yields) >= good * power_of_full_yield(yields.size)
 }
 
 spec fn product_of_units(yields: [Yield]) -> Int {
@@ -30,8 +27,8 @@ spec fn product_of_units(yields: [Yield]) -> Int {
   first.units * product_of_units(yields[1..])
 }
 
-spec fn power_of_million(exponent: Int) -> Int {
-  if exponent <= 0 { 1 } else { 1_000_000 * power_of_million(exponent - 1) }
+spec fn power_of_full_yield(exponent: Int) -> Int {
+  if exponent <= 0 { 1 } else { full_yield * power_of_full_yield(exponent - 1) }
 }
 
 // Whether `started` is no more than it would take if only whole good units left each operation.
@@ -43,7 +40,7 @@ pub spec fn is_frugal(started: Int, yields: [Yield], good: Int) -> Bool {
 
 spec fn whole_units_left(started: Int, yields: [Yield]) -> Int {
   first = yields.first() else return started
-  whole_units_left((started * first.units).floor_div(1_000_000), yields[1..])
+  whole_units_left((started * first.units).floor_div(full_yield), yields[1..])
 }
 
 // Returns the units to start at each operation, followed by the `good` units that leave the last.
@@ -100,23 +97,23 @@ pub proof fn start_is_enough_and_frugal(good: Int, yields: [Yield]) {
 
 proof fn requirement_is_enough(good: Int, yields: [Yield]) {
   decreases yields.size
-  claim is_enough(requirement(good, yields), yields, good * 1_000_000)
+  claim is_enough(requirement(good, yields), yields, good * whole_unit)
 
   if yields.size > 0 {
     rest = yields[1..]
     requirement_is_enough(good, rest)
 
     // Since it's rounded up, what's left of each requirement covers the next.
-    prove requirement(good, yields) * yields[0].units >= requirement(good, rest) * 1_000_000
+    prove requirement(good, yields) * yields[0].units >= requirement(good, rest) * full_yield
   }
 }
 
 proof fn requirement_is_frugal(good: Int, yields: [Yield], count: Int) {
   require whole_units_left(count, yields) >= good
   decreases yields.size
-  claim requirement(good, yields) <= count * 1_000_000
+  claim requirement(good, yields) <= count * whole_unit
 
   if yields.size > 0 {
-    requirement_is_frugal(good, yields[1..], (count * yields[0].units).floor_div(1_000_000))
+    requirement_is_frugal(good, yields[1..], (count * yields[0].units).floor_div(full_yield))
   }
 }
