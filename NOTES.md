@@ -37,8 +37,6 @@ These were chosen where SPEC.md is silent:
 - Scrap is neither reworked nor sold.
 - A yield is taken as exact. Nothing is added for the chance of a bad run.
 - Money has two decimal places and one currency. Half a cent rounds up.
-- Any part can be ordered, including a purchased one. The quantity is a whole number, at least 1.
-- An unknown field is refused.
 - A name can't be blank. Names are compared exactly, including their case.
 - An assembly needs a component or an operation. It may list a part twice, which counts as two uses.
   Its operations may share a name, unless a component is added at that name.

@@ -51,6 +51,13 @@ test "a misspelled field is refused" {
   }
 }
 
+// README.md warns a caller of this.
+test "json.decode skips a misspelled yield, and json.decode_strict refuses it" {
+  source = with_operation(`"yeild": 0.5`)
+  expect json.decode<Bill>(source).assemblies[0].operations[0].yield == 1
+  expect json.decode_strict<Bill>(source) fails json.Error { .. }
+}
+
 test "a value that makes no sense is refused where it stands" {
   (source, path) = each(
     (with_operation(`"setup_minutes": -1`), "assemblies[0].operations[0].setup_minutes"),
